@@ -1,0 +1,3 @@
+# affixes
+
+Builds and takes apart words in languages such as Indonesian and Tagalog.
