@@ -1,0 +1,28 @@
+// An affix is a name for some changes that are always made together.
+
+import ./change { Change }
+
+// Start with `Affix(name)`, and add its changes in the order in which they're made. A paired affix
+// is one with two changes, as in `Affix("ke-an").prefix("ke").suffix("an")`.
+pub type Affix { pub readonly name: Text, changes: List<Change> }
+
+// The name is only a label, for `build`, analyses and forbidden combinations to use.
+pub fn Affix.new(name: Str) -> Affix { Affix { name, changes: [] } }
+
+// Puts `text` before the stem.
+pub fn Affix.prefix(take self, text: Str) -> Affix { @then(:prefix(text.char_list())) }
+
+// Puts `text` after the stem.
+pub fn Affix.suffix(take self, text: Str) -> Affix { @then(:suffix(text.char_list())) }
+
+fn Affix.then(take self, take change: Change) -> Affix {
+  @changes.push(change)
+  self
+}
+
+// Makes all of the changes, or returns none if any of them doesn't fit.
+internal fn Affix.apply(self, stem: [Char]) -> List<Char>? {
+  var word = copy stem
+  for change in @changes { word = try change.apply(word) }
+  word
+}
