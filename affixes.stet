@@ -7,23 +7,30 @@ import ./affix
 
 pub type Affix = affix.Affix
 
-// A language's affixes, and the order in which they may be added.
-pub type Grammar { entries: List<Entry> }
+// A language's affixes, the order in which they may be added, and those that can't go together.
+pub type Grammar { entries: List<Entry>, forbidden: List<List<Text>> }
 
 // Layers are numbered from the root outward.
 type Entry { affix: Affix, layer: Int }
 
-pub type GrammarError = duplicate_name(Text)
+pub type GrammarError = duplicate_name(Text) | unknown_affix(Text) | empty_combination
 
 GrammarError is Shown {
   fn text(self) -> Text {
     match self {
       :duplicate_name(name) => "two affixes are named {name}"
+      :unknown_affix(name) => "a forbidden combination has {name}, but no affix is named that"
+      :empty_combination => "a forbidden combination is empty, which would forbid every word"
     }
   }
 }
 
-pub type BuildError = empty_root | unknown_affix(Text) | same_layer(Text, Text) | does_not_fit(Text)
+pub type BuildError =
+  | empty_root
+  | unknown_affix(Text)
+  | same_layer(Text, Text)
+  | forbidden(List<Text>)
+  | does_not_fit(Text)
 
 BuildError is Shown {
   fn text(self) -> Text {
@@ -31,13 +38,16 @@ BuildError is Shown {
       :empty_root => "the root is empty"
       :unknown_affix(name) => "no affix is named {name}"
       :same_layer(first, second) => "{first} and {second} are in the same layer"
+      :forbidden(names) => "the combination of {names.join(" and ")} is forbidden"
       :does_not_fit(name) => "{name} doesn't fit the stem that it's added to"
     }
   }
 }
 
 // `layers` lists the affixes from the root outward. A word has at most one from each layer.
-pub fn Grammar.new(layers: [List<Affix>]) -> Grammar fails GrammarError {
+// Each item of `forbidden` names some affixes that no word may have all of.
+pub fn Grammar.new(layers: [List<Affix>], forbidden: [List<Text>] = []) -> Grammar
+    fails GrammarError {
   var entries = List<Entry>()
   for layer, affixes in layers {
     for each in affixes {
@@ -46,7 +56,16 @@ pub fn Grammar.new(layers: [List<Affix>]) -> Grammar fails GrammarError {
     }
   }
 
-  Grammar { entries }
+  for combination in forbidden {
+    if combination.is_empty() { fail :empty_combination }
+
+    // A misspelled name would quietly allow what it was meant to forbid.
+    for name in combination {
+      if position_of(entries, name) is none { fail :unknown_affix(name) }
+    }
+  }
+
+  Grammar { entries, forbidden }
 }
 
 // Adds the named affixes to a root. They're added in the order of their layers, whatever order
@@ -78,7 +97,13 @@ fn Grammar.choose(self, names: [Text]) -> List<Int> fails BuildError {
     if inner.layer == outer.layer { fail :same_layer(inner.affix.name, outer.affix.name) }
   }
 
+  if @forbidden_among(names) is some(combination) { fail :forbidden(combination) }
   chosen
+}
+
+// Returns a forbidden combination whose affixes are all among `names`, if there is one.
+fn Grammar.forbidden_among(self, names: [Text]) -> read List<Text>? {
+  @forbidden.first_where(combination => combination.all(name => names.has(name)))
 }
 
 fn position_of(entries: [Entry], name: Str) -> Int? {

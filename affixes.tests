@@ -7,7 +7,9 @@ fn layers() -> List<List<Affix>> {
   ]
 }
 
-fn grammar() -> Grammar { Grammar(layers()) }
+fn grammar() -> Grammar {
+  Grammar(layers(), forbidden: [["ke-an", "-kan"], ["ber-", "-i", "-nya"]])
+}
 
 test "a root with no affixes is a word" { expect grammar().build("hasil", []) == "hasil" }
 
@@ -33,4 +35,20 @@ test "two affixes can't share a name" {
   expect Grammar([[Affix("di-").prefix("di")], [Affix("di-").prefix("de")]]) fails :duplicate_name(
     "di-"
   )
+}
+
+test "a forbidden combination is refused, whatever comes between its affixes" {
+  expect grammar().build("baik", ["-kan", "ke-an"]) fails :forbidden(["ke-an", "-kan"])
+  expect grammar().build("baik", ["-nya", "di-", "-i", "ber-"]) fails :forbidden([
+    "ber-", "-i", "-nya",
+  ])
+}
+
+test "part of a forbidden combination is allowed" {
+  expect grammar().build("baik", ["ber-", "-i"]) == "berbaiki"
+}
+
+test "a forbidden combination has to name affixes that exist" {
+  expect Grammar(layers(), forbidden: [["di-", "-an"]]) fails :unknown_affix("-an")
+  expect Grammar(layers(), forbidden: [[]]) fails :empty_combination
 }
