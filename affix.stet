@@ -26,3 +26,10 @@ internal fn Affix.apply(self, stem: [Char]) -> List<Char>? {
   for change in @changes { word = try change.apply(word) }
   word
 }
+
+// Returns every stem that the affix turns into `word`. One may be listed more than once.
+internal fn Affix.undo(self, word: [Char]) -> List<List<Char>> {
+  var stems: List<List<Char>> = [word]
+  for change in reverse @changes { stems = stems.flat_map(stem => change.undo(stem)) }
+  stems
+}

@@ -3,6 +3,8 @@
 
 pub module
 
+part search
+
 import ./affix
 
 pub type Affix = affix.Affix

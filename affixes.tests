@@ -52,3 +52,51 @@ test "a forbidden combination has to name affixes that exist" {
   expect Grammar(layers(), forbidden: [["di-", "-an"]]) fails :unknown_affix("-an")
   expect Grammar(layers(), forbidden: [[]]) fails :empty_combination
 }
+
+fn roots(words: Str) -> Set<Text> { Set.of(words.words().map(word => Text(word))) }
+
+test "both halves of a paired affix are removed together" {
+  known = roots("hasil kehasil hasilan")
+  expect grammar().analyze("kehasilan", known) == [Analysis { root: "hasil", affixes: ["ke-an"] }]
+  expect grammar().analyze("kehasil", roots("hasil")) == []
+  expect grammar().analyze("hasilan", roots("hasil")) == []
+}
+
+test "an analysis lists its affixes from the root outward" {
+  expect grammar().analyze("diperbaikinya", roots("baik"))
+    == [Analysis { root: "baik", affixes: ["per-", "-i", "di-", "-nya"] }]
+}
+
+test "affixes that are out of order, in one layer or forbidden aren't removed" {
+  for word in ["perdibaik", "baiknyakan", "berperbaik", "dibaikikan", "kebaikkanan"] {
+    expect grammar().analyze(word, roots("baik")) == []
+  }
+}
+
+test "every root that fits is returned, by fewest affixes and then by spelling" {
+  known = roots(each("dibeli beli dibel bel", "bel dibel beli dibeli"))
+  expect grammar().analyze("dibeli", known) == [
+    Analysis { root: "dibeli", affixes: [] },
+    Analysis { root: "beli", affixes: ["di-"] },
+    Analysis { root: "dibel", affixes: ["-i"] },
+    Analysis { root: "bel", affixes: ["-i", "di-"] },
+  ]
+  expect grammar().roots_of("dibeli", known) == ["dibeli", "beli", "dibel", "bel"]
+}
+
+test "a root that fits in two ways has two analyses, in order of their names, and is one root" {
+  twins = Grammar([[Affix("passive").prefix("di"), Affix("locative").prefix("di")]])
+  expect twins.analyze("dijalan", roots("jalan")).map(each => each.affixes)
+    == [["locative"], ["passive"]]
+  expect twins.roots_of("dijalan", roots("jalan")) == ["jalan"]
+}
+
+test "an unknown word stays whole" {
+  word = each("diunduhnya", "Dibeli", "di", "", "日本語")
+  expect grammar().analyze(word, roots("beli")) == []
+  expect grammar().roots_of(word, roots("beli")) == [word]
+}
+
+test "a blank line in a list of roots doesn't make a word of an affix" {
+  expect grammar().analyze("di", Set<Text>.of([""])) == []
+}

@@ -10,3 +10,19 @@ internal fn Change.apply(self, stem: [Char]) -> List<Char>? {
     :suffix(text) => stem + text
   }
 }
+
+// Returns every stem that the change turns into `word`. One may be listed more than once.
+internal fn Change.undo(self, word: [Char]) -> List<List<Char>> {
+  var stems = @guesses(word)
+  stems.retain(stem => @apply(stem) == word)
+  stems
+}
+
+// Returns the stems that `word` may have come from. `undo` drops a wrong guess, so all that matters
+// here is that none is missed.
+fn Change.guesses(self, word: [Char]) -> List<List<Char>> {
+  match self {
+    :prefix(text) => if word.strip_prefix(text) is some(rest) { [rest] } else { [] }
+    :suffix(text) => if word.strip_suffix(text) is some(rest) { [rest] } else { [] }
+  }
+}
