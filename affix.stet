@@ -1,6 +1,8 @@
 // An affix is a name for some changes that are always made together.
 
 import ./change { Change }
+import ./form { Form }
+import ./sounds { Sounds }
 
 // Start with `Affix(name)`, and add its changes in the order in which they're made. A paired affix
 // is one with two changes, as in `Affix("ke-an").prefix("ke").suffix("an")`.
@@ -10,10 +12,20 @@ pub type Affix { pub readonly name: Text, changes: List<Change> }
 pub fn Affix.new(name: Str) -> Affix { Affix { name, changes: [] } }
 
 // Puts `text` before the stem.
-pub fn Affix.prefix(take self, text: Str) -> Affix { @then(:prefix(text.char_list())) }
+pub fn Affix.prefix(take self, text: Str) -> Affix { @prefix_forms([Form(text)]) }
+
+// Puts the first of `forms` that fits before the stem. If none does, the affix doesn't fit.
+pub fn Affix.prefix_forms(take self, take forms: List<Form>) -> Affix {
+  @then(:attach(:start, forms))
+}
 
 // Puts `text` after the stem.
-pub fn Affix.suffix(take self, text: Str) -> Affix { @then(:suffix(text.char_list())) }
+pub fn Affix.suffix(take self, text: Str) -> Affix { @suffix_forms([Form(text)]) }
+
+// Puts the first of `forms` that fits after the stem. If none does, the affix doesn't fit.
+pub fn Affix.suffix_forms(take self, take forms: List<Form>) -> Affix {
+  @then(:attach(:end, forms))
+}
 
 fn Affix.then(take self, take change: Change) -> Affix {
   @changes.push(change)
@@ -21,15 +33,15 @@ fn Affix.then(take self, take change: Change) -> Affix {
 }
 
 // Makes all of the changes, or returns none if any of them doesn't fit.
-internal fn Affix.apply(self, stem: [Char]) -> List<Char>? {
+internal fn Affix.apply(self, stem: [Char], sounds: Sounds) -> List<Char>? {
   var word = copy stem
-  for change in @changes { word = try change.apply(word) }
+  for change in @changes { word = try change.apply(word, sounds) }
   word
 }
 
 // Returns every stem that the affix turns into `word`. One may be listed more than once.
-internal fn Affix.undo(self, word: [Char]) -> List<List<Char>> {
+internal fn Affix.undo(self, word: [Char], sounds: Sounds) -> List<List<Char>> {
   var stems: List<List<Char>> = [word]
-  for change in reverse @changes { stems = stems.flat_map(stem => change.undo(stem)) }
+  for change in reverse @changes { stems = stems.flat_map(stem => change.undo(stem, sounds)) }
   stems
 }

@@ -6,11 +6,15 @@ pub module
 part search
 
 import ./affix
+import ./form
+import ./sounds
 
 pub type Affix = affix.Affix
+pub type Form = form.Form
+pub type Sounds = sounds.Sounds
 
 // A language's affixes, the order in which they may be added, and those that can't go together.
-pub type Grammar { entries: List<Entry>, forbidden: List<List<Text>> }
+pub type Grammar { sounds: Sounds, entries: List<Entry>, forbidden: List<List<Text>> }
 
 // Layers are numbered from the root outward.
 type Entry { affix: Affix, layer: Int }
@@ -48,8 +52,11 @@ BuildError is Shown {
 
 // `layers` lists the affixes from the root outward. A word has at most one from each layer.
 // Each item of `forbidden` names some affixes that no word may have all of.
-pub fn Grammar.new(layers: [List<Affix>], forbidden: [List<Text>] = []) -> Grammar
-    fails GrammarError {
+pub fn Grammar.new(
+  take sounds: Sounds,
+  layers: [List<Affix>],
+  forbidden: [List<Text>] = [],
+) -> Grammar fails GrammarError {
   var entries = List<Entry>()
   for layer, affixes in layers {
     for each in affixes {
@@ -67,7 +74,7 @@ pub fn Grammar.new(layers: [List<Affix>], forbidden: [List<Text>] = []) -> Gramm
     }
   }
 
-  Grammar { entries, forbidden }
+  Grammar { sounds, entries, forbidden }
 }
 
 // Adds the named affixes to a root. They're added in the order of their layers, whatever order
@@ -78,7 +85,7 @@ pub fn Grammar.build(self, root: Str, affixes: [Text]) -> Text fails BuildError 
   var word = root.char_list()
   for position in @choose(affixes) {
     next = @entries[position].affix
-    word = next.apply(word) else fail :does_not_fit(next.name)
+    word = next.apply(word, @sounds) else fail :does_not_fit(next.name)
   }
 
   Text.from_chars(word)

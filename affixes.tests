@@ -1,3 +1,5 @@
+fn latin() -> Sounds { Sounds("aeiou") }
+
 fn layers() -> List<List<Affix>> {
   [
     [Affix("ber-").prefix("ber"), Affix("per-").prefix("per")],
@@ -8,7 +10,7 @@ fn layers() -> List<List<Affix>> {
 }
 
 fn grammar() -> Grammar {
-  Grammar(layers(), forbidden: [["ke-an", "-kan"], ["ber-", "-i", "-nya"]])
+  Grammar(latin(), layers(), forbidden: [["ke-an", "-kan"], ["ber-", "-i", "-nya"]])
 }
 
 test "a root with no affixes is a word" { expect grammar().build("hasil", []) == "hasil" }
@@ -32,9 +34,10 @@ test "an unknown affix and an empty root are refused" {
 }
 
 test "two affixes can't share a name" {
-  expect Grammar([[Affix("di-").prefix("di")], [Affix("di-").prefix("de")]]) fails :duplicate_name(
-    "di-"
-  )
+  expect Grammar(latin(), [
+    [Affix("di-").prefix("di")],
+    [Affix("di-").prefix("de")],
+  ]) fails :duplicate_name("di-")
 }
 
 test "a forbidden combination is refused, whatever comes between its affixes" {
@@ -49,8 +52,8 @@ test "part of a forbidden combination is allowed" {
 }
 
 test "a forbidden combination has to name affixes that exist" {
-  expect Grammar(layers(), forbidden: [["di-", "-an"]]) fails :unknown_affix("-an")
-  expect Grammar(layers(), forbidden: [[]]) fails :empty_combination
+  expect Grammar(latin(), layers(), forbidden: [["di-", "-an"]]) fails :unknown_affix("-an")
+  expect Grammar(latin(), layers(), forbidden: [[]]) fails :empty_combination
 }
 
 fn roots(words: Str) -> Set<Text> { Set.of(words.words().map(word => Text(word))) }
@@ -85,7 +88,7 @@ test "every root that fits is returned, by fewest affixes and then by spelling" 
 }
 
 test "a root that fits in two ways has two analyses, in order of their names, and is one root" {
-  twins = Grammar([[Affix("passive").prefix("di"), Affix("locative").prefix("di")]])
+  twins = Grammar(latin(), [[Affix("passive").prefix("di"), Affix("locative").prefix("di")]])
   expect twins.analyze("dijalan", roots("jalan")).map(each => each.affixes)
     == [["locative"], ["passive"]]
   expect twins.roots_of("dijalan", roots("jalan")) == ["jalan"]
@@ -99,4 +102,38 @@ test "an unknown word stays whole" {
 
 test "a blank line in a list of roots doesn't make a word of an affix" {
   expect grammar().analyze("di", Set<Text>.of([""])) == []
+}
+
+fn nasal() -> Grammar {
+  vowels: List<Text> = ["a", "e", "i", "o", "u"]
+  forms = [
+    Form("meng", replaces: "k", beside: vowels),
+    Form("meng", beside: vowels + ["k"]),
+    Form("mem", replaces: "p"),
+    Form("me", beside: ["m"]),
+  ]
+
+  Grammar(latin(), [[Affix("meN-").prefix_forms(forms)]])
+}
+
+test "the first form that fits is used, and an affix with none doesn't fit" {
+  expect nasal().build("kirim", ["meN-"]) == "mengirim"
+  expect nasal().build("kritik", ["meN-"]) == "mengkritik"
+  expect nasal().build("tulis", ["meN-"]) fails :does_not_fit("meN-")
+}
+
+test "a swallowed letter is restored, beside the root that never had it" {
+  expect nasal().roots_of("mengukur", roots("ukur kukur")) == ["kukur", "ukur"]
+  expect nasal().roots_of("memasak", roots("masak pasak asak")) == ["masak", "pasak"]
+}
+
+test "a form isn't removed where another one would have been used" {
+  expect nasal().analyze("mengkirim", roots("kirim")) == []
+  expect nasal().analyze("mengritik", roots("kritik")) == []
+}
+
+test "two forms that restore the same stem give one analysis" {
+  forms = [Form("in", beside: ["t"]), Form("in", beside: ["s"])]
+  suffixing = Grammar(latin(), [[Affix("-in").suffix_forms(forms)]])
+  expect suffixing.analyze("sulatin", roots("sulat")).size == 1
 }

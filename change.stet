@@ -1,20 +1,25 @@
 // The single operations that affixes are made of. They work on letters and not on bytes, so none
 // can cut a character in two.
 
-internal type Change = prefix(List<Char>) | suffix(List<Char>)
+import ./form { Edge, Form }
+import ./sounds { Sounds }
+
+internal type Change = attach(Edge, List<Form>)
 
 // Returns what a stem becomes, or none if the change doesn't fit it.
-internal fn Change.apply(self, stem: [Char]) -> List<Char>? {
+internal fn Change.apply(self, stem: [Char], sounds: Sounds) -> List<Char>? {
   match self {
-    :prefix(text) => text + stem
-    :suffix(text) => stem + text
+    :attach(edge, forms) => {
+      form = try forms.first_where(each => each.fits(edge, stem, sounds))
+      form.attach(edge, stem)
+    }
   }
 }
 
 // Returns every stem that the change turns into `word`. One may be listed more than once.
-internal fn Change.undo(self, word: [Char]) -> List<List<Char>> {
+internal fn Change.undo(self, word: [Char], sounds: Sounds) -> List<List<Char>> {
   var stems = @guesses(word)
-  stems.retain(stem => @apply(stem) == word)
+  stems.retain(stem => @apply(stem, sounds) == word)
   stems
 }
 
@@ -22,7 +27,6 @@ internal fn Change.undo(self, word: [Char]) -> List<List<Char>> {
 // here is that none is missed.
 fn Change.guesses(self, word: [Char]) -> List<List<Char>> {
   match self {
-    :prefix(text) => if word.strip_prefix(text) is some(rest) { [rest] } else { [] }
-    :suffix(text) => if word.strip_suffix(text) is some(rest) { [rest] } else { [] }
+    :attach(edge, forms) => forms.filter_map(form => form.detach(edge, word))
   }
 }

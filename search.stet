@@ -46,7 +46,7 @@ fn Grammar.peel(self, candidate: Candidate, position: Int) -> List<Candidate> {
   entry = @entries[position]
   if candidate.removed.first() is some(outer) and @entries[outer].layer == entry.layer { return [] }
 
-  entry.affix.undo(candidate.stem)
+  entry.affix.undo(candidate.stem, @sounds)
     .map(stem => Candidate { stem, removed: [position] + candidate.removed })
 }
 
