@@ -2,6 +2,7 @@
 
 import ./change { Change }
 import ./form { Form }
+import ./infix { Infix, Place }
 import ./sounds { Sounds }
 
 // Start with `Affix(name)`, and add its changes in the order in which they're made. A paired affix
@@ -25,6 +26,11 @@ pub fn Affix.suffix(take self, text: Str) -> Affix { @suffix_forms([Form(text)])
 // Puts the first of `forms` that fits after the stem. If none does, the affix doesn't fit.
 pub fn Affix.suffix_forms(take self, take forms: List<Form>) -> Affix {
   @then(:attach(:end, forms))
+}
+
+// Puts `text` inside the stem. If it goes before the first vowel, the stem has to have one.
+pub fn Affix.infix(take self, text: Str, place: Place = :before_first_vowel) -> Affix {
+  @then(:insert(Infix { text: text.char_list(), place }))
 }
 
 fn Affix.then(take self, take change: Change) -> Affix {

@@ -7,10 +7,12 @@ part search
 
 import ./affix
 import ./form
+import ./infix
 import ./sounds
 
 pub type Affix = affix.Affix
 pub type Form = form.Form
+pub type Place = infix.Place
 pub type Sounds = sounds.Sounds
 
 // A language's affixes, the order in which they may be added, and those that can't go together.
@@ -19,7 +21,11 @@ pub type Grammar { sounds: Sounds, entries: List<Entry>, forbidden: List<List<Te
 // Layers are numbered from the root outward.
 type Entry { affix: Affix, layer: Int }
 
-pub type GrammarError = duplicate_name(Text) | unknown_affix(Text) | empty_combination
+pub type GrammarError =
+  | duplicate_name(Text)
+  | unknown_affix(Text)
+  | empty_combination
+  | vowel_in_digraph(Text)
 
 GrammarError is Shown {
   fn text(self) -> Text {
@@ -27,6 +33,7 @@ GrammarError is Shown {
       :duplicate_name(name) => "two affixes are named {name}"
       :unknown_affix(name) => "a forbidden combination has {name}, but no affix is named that"
       :empty_combination => "a forbidden combination is empty, which would forbid every word"
+      :vowel_in_digraph(digraph) => "{digraph} can't be a consonant, since it has a vowel"
     }
   }
 }
@@ -57,6 +64,9 @@ pub fn Grammar.new(
   layers: [List<Affix>],
   forbidden: [List<Text>] = [],
 ) -> Grammar fails GrammarError {
+  // Counting vowels would find the one in such a digraph, and an infix would split it.
+  if sounds.digraph_with_vowel() is some(digraph) { fail :vowel_in_digraph(digraph) }
+
   var entries = List<Entry>()
   for layer, affixes in layers {
     for each in affixes {

@@ -137,3 +137,13 @@ test "two forms that restore the same stem give one analysis" {
   suffixing = Grammar(latin(), [[Affix("-in").suffix_forms(forms)]])
   expect suffixing.analyze("sulatin", roots("sulat")).size == 1
 }
+
+test "a digraph can't have a vowel in it" {
+  expect Grammar(Sounds("aeiou", digraphs: ["ng", "qu"]), layers()) fails :vowel_in_digraph("qu")
+}
+
+test "an infix goes into what earlier layers made, and is removed only from its own place" {
+  infixing = Grammar(latin(), [[Affix("pa-").prefix("pa")], [Affix("-in-").infix("in")]])
+  expect infixing.build("kain", ["-in-", "pa-"]) == "pinakain"
+  expect infixing.roots_of("pinakain", roots("kain ka pinaka")) == ["kain"]
+}

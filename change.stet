@@ -2,9 +2,10 @@
 // can cut a character in two.
 
 import ./form { Edge, Form }
+import ./infix { Infix }
 import ./sounds { Sounds }
 
-internal type Change = attach(Edge, List<Form>)
+internal type Change = attach(Edge, List<Form>) | insert(Infix)
 
 // Returns what a stem becomes, or none if the change doesn't fit it.
 internal fn Change.apply(self, stem: [Char], sounds: Sounds) -> List<Char>? {
@@ -13,20 +14,22 @@ internal fn Change.apply(self, stem: [Char], sounds: Sounds) -> List<Char>? {
       form = try forms.first_where(each => each.fits(edge, stem, sounds))
       form.attach(edge, stem)
     }
+    :insert(infix) => infix.insert(stem, sounds)
   }
 }
 
 // Returns every stem that the change turns into `word`. One may be listed more than once.
 internal fn Change.undo(self, word: [Char], sounds: Sounds) -> List<List<Char>> {
-  var stems = @guesses(word)
+  var stems = @guesses(word, sounds)
   stems.retain(stem => @apply(stem, sounds) == word)
   stems
 }
 
 // Returns the stems that `word` may have come from. `undo` drops a wrong guess, so all that matters
 // here is that none is missed.
-fn Change.guesses(self, word: [Char]) -> List<List<Char>> {
+fn Change.guesses(self, word: [Char], sounds: Sounds) -> List<List<Char>> {
   match self {
     :attach(edge, forms) => forms.filter_map(form => form.detach(edge, word))
+    :insert(infix) => infix.guesses(word, sounds)
   }
 }

@@ -1,11 +1,43 @@
 // What a grammar knows about a language's spelling.
 
 // Every character that isn't one of the vowels counts as a consonant.
-pub type Sounds { vowels: List<Char> }
+pub type Sounds { vowels: List<Char>, digraphs: List<List<Char>> }
 
-// Each character of `vowels` is one vowel, as in `Sounds("aeiou")`.
-pub fn Sounds.new(vowels: Str) -> Sounds { Sounds { vowels: vowels.char_list() } }
+// Each character of `vowels` is one vowel, as in `Sounds("aeiou")`. `digraphs` are the
+// consonants that are spelled with several characters, such as "ng".
+pub fn Sounds.new(vowels: Str, digraphs: [Text] = []) -> Sounds {
+  Sounds { vowels: vowels.char_list(), digraphs: digraphs.map(each => each.char_list()) }
+}
+
+// Returns a digraph that has a vowel in it, if there is one.
+internal fn Sounds.digraph_with_vowel(self) -> Text? {
+  Text.from_chars(try @digraphs.first_where(digraph => @vowel_count(digraph) > 0))
+}
 
 internal fn Sounds.vowel_count(self, letters: [Char]) -> Int {
   letters.count(letter => @vowels.has(letter))
+}
+
+// Returns how many letters come before the first vowel, which is all of them if there's none.
+internal fn Sounds.onset_size(self, letters: [Char]) -> Size {
+  letters.find_where(letter => @vowels.has(letter)) else letters.size
+}
+
+// Returns how many letters spell the first consonant, or 0 if `letters` doesn't start with one.
+internal fn Sounds.consonant_size(self, letters: [Char]) -> Size {
+  if letters.is_empty() or @vowels.has(letters[0]) { return 0 }
+
+  var size: Size = 1
+  for digraph in @digraphs {
+    if letters.starts_with(digraph) { size = max(size, digraph.size) }
+  }
+
+  size
+}
+
+// Returns the most letters that one consonant can have.
+internal fn Sounds.max_consonant_size(self) -> Size {
+  var size: Size = 1
+  for digraph in @digraphs { size = max(size, digraph.size) }
+  size
 }
