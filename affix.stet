@@ -3,6 +3,7 @@
 import ./change { Change }
 import ./form { Form }
 import ./infix { Infix, Place }
+import ./repetition { Part, Repetition }
 import ./sounds { Sounds }
 
 // Start with `Affix(name)`, and add its changes in the order in which they're made. A paired affix
@@ -31,6 +32,11 @@ pub fn Affix.suffix_forms(take self, take forms: List<Form>) -> Affix {
 // Puts `text` inside the stem. If it goes before the first vowel, the stem has to have one.
 pub fn Affix.infix(take self, text: Str, place: Place = :before_first_vowel) -> Affix {
   @then(:insert(Infix { text: text.char_list(), place }))
+}
+
+// Puts a copy of part of the stem in front of it, with `joiner` between the two.
+pub fn Affix.repeat(take self, part: Part, joiner: Str = "") -> Affix {
+  @then(:repeat(Repetition { part, joiner: joiner.char_list() }))
 }
 
 fn Affix.then(take self, take change: Change) -> Affix {

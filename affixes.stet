@@ -8,10 +8,12 @@ part search
 import ./affix
 import ./form
 import ./infix
+import ./repetition
 import ./sounds
 
 pub type Affix = affix.Affix
 pub type Form = form.Form
+pub type Part = repetition.Part
 pub type Place = infix.Place
 pub type Sounds = sounds.Sounds
 

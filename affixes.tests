@@ -147,3 +147,12 @@ test "an infix goes into what earlier layers made, and is removed only from its 
   expect infixing.build("kain", ["-in-", "pa-"]) == "pinakain"
   expect infixing.roots_of("pinakain", roots("kain ka pinaka")) == ["kain"]
 }
+
+test "an infix in a later layer goes into the repeated part" {
+  repeating =
+    Grammar(latin(), [[Affix("CV-").repeat(:consonant_and_vowel)], [Affix("-um-").infix("um")]])
+  expect repeating.build("sulat", ["-um-", "CV-"]) == "sumusulat"
+  expect repeating.analyze("sumusulat", roots("sulat"))
+    == [Analysis { root: "sulat", affixes: ["CV-", "-um-"] }]
+  expect repeating.analyze("susumulat", roots("sulat")) == []
+}

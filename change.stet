@@ -3,9 +3,10 @@
 
 import ./form { Edge, Form }
 import ./infix { Infix }
+import ./repetition { Repetition }
 import ./sounds { Sounds }
 
-internal type Change = attach(Edge, List<Form>) | insert(Infix)
+internal type Change = attach(Edge, List<Form>) | insert(Infix) | repeat(Repetition)
 
 // Returns what a stem becomes, or none if the change doesn't fit it.
 internal fn Change.apply(self, stem: [Char], sounds: Sounds) -> List<Char>? {
@@ -15,6 +16,7 @@ internal fn Change.apply(self, stem: [Char], sounds: Sounds) -> List<Char>? {
       form.attach(edge, stem)
     }
     :insert(infix) => infix.insert(stem, sounds)
+    :repeat(repetition) => repetition.repeat(stem, sounds)
   }
 }
 
@@ -31,5 +33,6 @@ fn Change.guesses(self, word: [Char], sounds: Sounds) -> List<List<Char>> {
   match self {
     :attach(edge, forms) => forms.filter_map(form => form.detach(edge, word))
     :insert(infix) => infix.guesses(word, sounds)
+    :repeat(repetition) => repetition.guesses(word, sounds)
   }
 }

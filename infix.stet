@@ -24,7 +24,7 @@ internal fn Infix.guesses(self, word: [Char], sounds: Sounds) -> List<List<Char>
   places: List<Int> = match @place {
     // The word's first vowel is the infix's own, or else the one that follows the infix.
     :before_first_vowel => [sounds.onset_size(word) - sounds.onset_size(@text)]
-    :after_first_consonant => List.filled_by(sounds.max_consonant_size() + 1, at => at)
+    :after_first_consonant => sounds.with_consonant(0)
   }
 
   places.filter_map(at => @remove_at(word, at))

@@ -35,9 +35,22 @@ internal fn Sounds.consonant_size(self, letters: [Char]) -> Size {
   size
 }
 
-// Returns the most letters that one consonant can have.
-internal fn Sounds.max_consonant_size(self) -> Size {
-  var size: Size = 1
-  for digraph in @digraphs { size = max(size, digraph.size) }
-  size
+// Returns the sizes that `size` letters and at most one more consonant could add up to.
+internal fn Sounds.with_consonant(self, size: Size) -> List<Int> {
+  var longest: Size = 1
+  for digraph in @digraphs { longest = max(longest, digraph.size) }
+  List.filled_by(longest + 1, extra => size + extra)
+}
+
+// Returns how many letters it takes to reach the end of the `count`th vowel, if there are that
+// many.
+internal fn Sounds.through_vowel(self, letters: [Char], count: Int) -> Size? {
+  var seen = 0
+  for at, letter in letters {
+    if not @vowels.has(letter) { continue }
+    seen += 1
+    if seen == count { return at + 1 }
+  }
+
+  none
 }
