@@ -1,0 +1,47 @@
+import affixes { Analysis }
+
+// Checks that the affixes make `word` of `root`, and that `word` is taken apart into them again.
+fn check(root: Str, affixes: List<Text>, word: Str) {
+  expect grammar().build(root, affixes) == word
+  expect grammar().analyze(word, Set<Text>.of([root])) == [Analysis { root, affixes }]
+}
+
+test "meN- swallows a k, p, s or t" {
+  check("kirim", ["meN-"], "mengirim")
+  check("pukul", ["meN-"], "memukul")
+  check("sapu", ["meN-"], "menyapu")
+  check("tulis", ["meN-"], "menulis")
+}
+
+test "meN- leaves other sounds, clusters and roots of one syllable as they are" {
+  check("ambil", ["meN-"], "mengambil")
+  check("baca", ["meN-"], "membaca")
+  check("cari", ["meN-"], "mencari")
+  check("nyanyi", ["meN-"], "menyanyi")
+  check("proses", ["meN-"], "memproses")
+  check("cat", ["meN-", "-kan"], "mengecatkan")
+}
+
+test "exceptions" {
+  check("punya", ["meN-", "-i"], "mempunyai")
+  check("ajar", ["ber-"], "belajar")
+  check("ajar", ["memper-", "-i"], "mempelajari")
+  check("kerja", ["per-an"], "pekerjaan")
+  check("renang", ["ber-"], "berenang")
+}
+
+test "paired affixes, alone and among others" {
+  check("tulis", ["peN-an"], "penulisan")
+  check("pimpin", ["peN-", "ke-an"], "kepemimpinan")
+  check("daya", ["ber-", "peN-an"], "pemberdayaan")
+  check("hasil", ["ber-", "ke-an", "-nya", "-lah"], "keberhasilannyalah")
+}
+
+test "repetition" {
+  check("lari", ["doubled", "ber-"], "berlari-lari")
+  check("daun", ["Ce-", "-an"], "dedaunan")
+}
+
+test "a forbidden combination doesn't add a false root" {
+  expect grammar().roots_of("memberikan", Set<Text>.of(["beri", "berik"])) == ["beri"]
+}
