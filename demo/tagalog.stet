@@ -1,0 +1,66 @@
+// Some common affixes of Tagalog. It's a sample to start from, and not a full grammar.
+
+import affixes { Affix, Form, Grammar, Sounds }
+
+const vowels: List<Text> = ["a", "e", "i", "o", "u"]
+
+// Spelling doesn't show a final glottal stop, so the roots that have one are listed.
+const ends_in_stop: List<Text> = ["luto", "turo"]
+
+// The N of maN- and paN-, which replaces a root's first consonant with a nasal like it.
+fn nasal() -> List<Form> {
+  [
+    Form("m", replaces: "b"),
+    Form("m", replaces: "p"),
+    Form("n", replaces: "s"),
+    Form("n", replaces: "t"),
+    Form("ng", replaces: "k"),
+    Form("ng", beside: vowels),
+  ]
+}
+
+// The forms of -in or -an.
+fn ending(text: Str) -> List<Form> {
+  [
+    Form("u{text}", replaces: "o", stems: ends_in_stop),
+    Form("uh{text}", replaces: "o"),
+    Form("r{text}", replaces: "d"),
+    Form("h{text}", beside: vowels),
+    Form(text),
+  ]
+}
+
+// A hyphen parts mag- or nag- from a vowel.
+fn hyphenated(text: Str) -> List<Form> { [Form("{text}-", beside: vowels), Form(text)] }
+
+pub fn grammar() -> Grammar {
+  layers: List<List<Affix>> = [
+    [
+      Affix("-in").suffix_forms(ending("in")),
+      Affix("-an").suffix_forms(ending("an")),
+      Affix("ka-an").suffix_forms(ending("an")).prefix("ka"),
+    ],
+    [
+      Affix("CV-").repeat(:consonant_and_vowel),
+      Affix("maN-").prefix_forms(nasal()).prefix("ma"),
+      // The copy has the nasal in it, as in ma-mi-mili, so it's made between the two steps.
+      Affix("maN-CV-").prefix_forms(nasal()).repeat(:consonant_and_vowel).prefix("ma"),
+      Affix("paN-").prefix_forms(nasal()).prefix("pa"),
+    ],
+    [
+      Affix("-um-").infix("um"),
+      Affix("-in-").infix("in"),
+      Affix("mag-").prefix_forms(hyphenated("mag")),
+      Affix("nag-").prefix_forms(hyphenated("nag")),
+    ],
+    [Affix("i-").prefix("i")],
+  ]
+
+  // A verb has one voice, and -in- takes the place of -in.
+  var forbidden: List<List<Text>> = [["-in-", "-in"], ["i-", "-in"], ["i-", "-an"]]
+  for actor in ["-um-", "maN-", "maN-CV-", "mag-", "nag-"] {
+    for other in ["-in", "i-"] { forbidden.push([actor, other]) }
+  }
+
+  Grammar(Sounds("aeiou", digraphs: ["ng"]), layers, forbidden)
+}

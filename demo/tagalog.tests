@@ -1,0 +1,35 @@
+import affixes { Analysis }
+
+// Checks that the affixes make `word` of `root`, and that `word` is taken apart into them again.
+fn check(root: Str, affixes: List<Text>, word: Str) {
+  expect grammar().build(root, affixes) == word
+  expect grammar().analyze(word, Set<Text>.of([root])) == [Analysis { root, affixes }]
+}
+
+test "infixes" {
+  check("sulat", ["-um-"], "sumulat")
+  check("inom", ["-um-"], "uminom")
+  check("sulat", ["-in-", "i-"], "isinulat")
+}
+
+test "a repeated syllable, alone and under other affixes" {
+  check("sulat", ["CV-"], "susulat")
+  check("ngiti", ["CV-", "-um-"], "ngumingiti")
+  check("trabaho", ["CV-", "nag-"], "nagtatrabaho")
+  check("aral", ["CV-", "mag-"], "mag-aaral")
+}
+
+test "a nasal replaces the first sound, in the copy too" {
+  check("bili", ["maN-"], "mamili")
+  check("sulat", ["paN-"], "panulat")
+  check("bili", ["maN-CV-"], "mamimili")
+  check("isda", ["maN-CV-"], "mangingisda")
+}
+
+test "a suffix changes the end of the root" {
+  check("sabi", ["-in"], "sabihin")
+  check("bago", ["-in"], "baguhin")
+  check("luto", ["-in", "CV-"], "lulutuin")
+  check("bayad", ["-an", "-in-"], "binayaran")
+  check("ganda", ["ka-an"], "kagandahan")
+}
