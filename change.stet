@@ -22,6 +22,11 @@ internal fn Change.apply(self, stem: [Char], sounds: Sounds) -> List<Char>? {
 
 // Returns every stem that the change turns into `word`. One may be listed more than once.
 internal fn Change.undo(self, word: [Char], sounds: Sounds) -> List<List<Char>> {
+  claim every stem in result { @apply(stem, sounds) == word }
+  claim every stem: List<Char> {
+    if @apply(stem, sounds) == word { result.has(stem) }
+  }
+
   var stems = @guesses(word, sounds)
   stems.retain(stem => @apply(stem, sounds) == word)
   stems
@@ -30,6 +35,10 @@ internal fn Change.undo(self, word: [Char], sounds: Sounds) -> List<List<Char>> 
 // Returns the stems that `word` may have come from. `undo` drops a wrong guess, so all that matters
 // here is that none is missed.
 fn Change.guesses(self, word: [Char], sounds: Sounds) -> List<List<Char>> {
+  claim every stem: List<Char> {
+    if @apply(stem, sounds) == word { result.has(stem) }
+  }
+
   match self {
     :attach(edge, forms) => forms.filter_map(form => form.detach(edge, word))
     :insert(infix) => infix.guesses(word, sounds)

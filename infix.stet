@@ -10,24 +10,51 @@ internal data Infix { text: List<Char>, place: Place }
 
 // Returns none if the infix goes before a vowel, and the stem has none.
 internal fn Infix.insert(self, stem: [Char], sounds: Sounds) -> List<Char>? {
-  at = match @place {
-    :before_first_vowel => sounds.onset_size(stem)
-    :after_first_consonant => sounds.consonant_size(stem)
-  }
-
-  if @place is :before_first_vowel and at == stem.size { return none }
+  at = try @place_in(stem, sounds)
   stem[..at] + @text + stem[at..]
 }
 
 // Returns the word without the infix, for each place where it may have been put.
 internal fn Infix.guesses(self, word: [Char], sounds: Sounds) -> List<List<Char>> {
-  places: List<Int> = match @place {
+  claim every stem: List<Char> {
+    if @insert(stem, sounds) == word { result.has(stem) }
+  }
+
+  places = @places_in(word, sounds)
+  prove every stem: List<Char> {
+    if @place_in(stem, sounds) is some(at) and word == stem[..at] + @text + stem[at..] {
+      places.has(at) and @remove_at(word, at) == stem
+    }
+  }
+
+  places.filter_map(at => @remove_at(word, at))
+}
+
+fn Infix.place_in(self, stem: [Char], sounds: Sounds) -> Size? {
+  claim if result is some(at) { at <= stem.size }
+
+  match @place {
+    :before_first_vowel => {
+      at = sounds.onset_size(stem)
+      if at < stem.size { at } else { none }
+    }
+    :after_first_consonant => sounds.consonant_size(stem)
+  }
+}
+
+// Returns the places that the infix may be at, in a word that has it.
+fn Infix.places_in(self, word: [Char], sounds: Sounds) -> List<Int> {
+  claim every stem: List<Char> {
+    if @place_in(stem, sounds) is some(at) and word == stem[..at] + @text + stem[at..] {
+      result.has(at)
+    }
+  }
+
+  match @place {
     // The word's first vowel is the infix's own, or else the one that follows the infix.
     :before_first_vowel => [sounds.onset_size(word) - sounds.onset_size(@text)]
     :after_first_consonant => sounds.with_consonant(0)
   }
-
-  places.filter_map(at => @remove_at(word, at))
 }
 
 fn Infix.remove_at(self, word: [Char], at: Int) -> List<Char>? {

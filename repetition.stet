@@ -19,6 +19,10 @@ internal fn Repetition.repeat(self, stem: [Char], sounds: Sounds) -> List<Char>?
 
 // Returns what follows the copy and the joiner, for each size that the copy may have.
 internal fn Repetition.guesses(self, word: [Char], sounds: Sounds) -> List<List<Char>> {
+  claim every stem: List<Char> {
+    if @repeat(stem, sounds) == word { result.has(stem) }
+  }
+
   @copy_sizes(word, sounds).filter_map(size => @stem_after(word, size))
 }
 
@@ -43,6 +47,12 @@ fn Part.copy_of(self, stem: [Char], sounds: Sounds) -> List<Char>? {
 
 // There are only a few sizes to try, however long the word is.
 fn Repetition.copy_sizes(self, word: [Char], sounds: Sounds) -> List<Int> {
+  claim every stem: List<Char> {
+    if @part.copy_of(stem, sounds) is some(copied) and word == copied + @joiner + stem {
+      result.has(copied.size)
+    }
+  }
+
   match @part {
     :whole => [(word.size - @joiner.size) / 2]
     :first_consonant => sounds.with_consonant(0)

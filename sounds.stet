@@ -25,6 +25,9 @@ internal fn Sounds.onset_size(self, letters: [Char]) -> Size {
 
 // Returns how many letters spell the first consonant, or 0 if `letters` doesn't start with one.
 internal fn Sounds.consonant_size(self, letters: [Char]) -> Size {
+  claim result <= letters.size
+  claim result <= 1 or any digraph in @digraphs { result == digraph.size }
+
   if letters.is_empty() or @vowels.has(letters[0]) { return 0 }
 
   var size: Size = 1
@@ -37,20 +40,40 @@ internal fn Sounds.consonant_size(self, letters: [Char]) -> Size {
 
 // Returns the sizes that `size` letters and at most one more consonant could add up to.
 internal fn Sounds.with_consonant(self, size: Size) -> List<Int> {
+  claim result.has(size) and result.has(size + 1)
+  claim every digraph in @digraphs { result.has(size + digraph.size) }
+
   var longest: Size = 1
   for digraph in @digraphs { longest = max(longest, digraph.size) }
-  List.filled_by(longest + 1, extra => size + extra)
+  sizes: List<Int> = List.filled_by(longest + 1, extra => size + extra)
+  prove every extra in 0..=longest { sizes[extra] == size + extra and sizes.has(size + extra) }
+  prove every digraph in @digraphs { digraph.size <= longest }
+  sizes
 }
 
 // Returns how many letters it takes to reach the end of the `count`th vowel, if there are that
 // many.
 internal fn Sounds.through_vowel(self, letters: [Char], count: Int) -> Size? {
+  claim if result is some(size) { @ends_vowel(letters, count, size) }
+  claim every size in 0..=letters.size {
+    if @ends_vowel(letters, count, size) { result == size }
+  }
+
   var seen = 0
   for at, letter in letters {
+    invariant seen == letters[..at].count(each => @vowels.has(each))
+
     if not @vowels.has(letter) { continue }
     seen += 1
     if seen == count { return at + 1 }
   }
 
   none
+}
+
+// Whether the first `size` letters end with the `count`th vowel.
+internal spec fn Sounds.ends_vowel(self, letters: [Char], count: Int, size: Int) -> Bool {
+  1 <= size <= letters.size
+    and @vowels.has(letters[size - 1])
+    and letters[..size].count(each => @vowels.has(each)) == count
 }
