@@ -46,14 +46,40 @@ fn Affix.then(take self, take change: Change) -> Affix {
 
 // Makes all of the changes, or returns none if any of them doesn't fit.
 internal fn Affix.apply(self, stem: [Char], sounds: Sounds) -> List<Char>? {
+  claim result == after_all(@changes, stem, sounds)
+
   var word = copy stem
-  for change in @changes { word = try change.apply(word, sounds) }
+  for at, change in @changes {
+    invariant after_all(@changes[at..], word, sounds) == after_all(@changes, stem, sounds)
+
+    word = try change.apply(word, sounds)
+  }
+
   word
 }
 
 // Returns every stem that the affix turns into `word`. One may be listed more than once.
 internal fn Affix.undo(self, word: [Char], sounds: Sounds) -> List<List<Char>> {
+  claim every stem in result { after_all(@changes, stem, sounds) == word }
+  claim every stem: List<Char> {
+    if after_all(@changes, stem, sounds) == word { result.has(stem) }
+  }
+
   var stems: List<List<Char>> = [word]
-  for change in reverse @changes { stems = stems.flat_map(stem => change.undo(stem, sounds)) }
+  for at, change in reverse @changes {
+    invariant every stem in stems { after_all(@changes[at..], stem, sounds) == word }
+    invariant every stem: List<Char> {
+      if after_all(@changes[at..], stem, sounds) == word { stems.has(stem) }
+    }
+
+    stems = stems.flat_map(stem => change.undo(stem, sounds))
+  }
+
   stems
+}
+
+// What a stem is after each of the changes in turn.
+spec fn after_all(changes: [Change], stem: [Char], sounds: Sounds) -> [Char]? {
+  first = changes.first() else return stem
+  after_all(changes[1..], try first.apply(stem, sounds), sounds)
 }
