@@ -19,6 +19,7 @@ pub type Sounds = sounds.Sounds
 
 // A language's affixes, the order in which they may be added, and those that can't go together.
 pub type Grammar { sounds: Sounds, entries: List<Entry>, forbidden: List<List<Text>> }
+  claim is_well_formed(@entries)
 
 // Layers are numbered from the root outward.
 type Entry { affix: Affix, layer: Int }
@@ -71,7 +72,11 @@ pub fn Grammar.new(
 
   var entries = List<Entry>()
   for layer, affixes in layers {
+    invariant is_well_formed(entries) and every entry in entries { entry.layer < layer }
+
     for each in affixes {
+      invariant is_well_formed(entries) and every entry in entries { entry.layer <= layer }
+
       if position_of(entries, each.name) is not none { fail :duplicate_name(each.name) }
       entries.push(Entry { affix: each, layer })
     }
@@ -92,10 +97,27 @@ pub fn Grammar.new(
 // Adds the named affixes to a root. They're added in the order of their layers, whatever order
 // they're named in.
 pub fn Grammar.build(self, root: Str, affixes: [Text]) -> Text fails BuildError {
+  // A word never has a forbidden combination, or two affixes from one layer.
+  claim if succeeds { not @is_forbidden(affixes) }
+  claim if succeeds {
+    @choose(affixes) returns chosen
+      and @is_in_order(chosen)
+      and @derive(chosen, root.char_list()) is some(letters)
+      and result == Text.from_chars(letters)
+  }
+
+  claim succeeds
+    == (root != ""
+      and @choose(affixes) returns chosen
+      and @derive(chosen, root.char_list()) is not none)
+
   if root.is_empty() { fail :empty_root }
 
+  chosen = @choose(affixes)
   var word = root.char_list()
-  for position in @choose(affixes) {
+  for at, position in chosen {
+    invariant @derive(chosen[at..], word) == @derive(chosen, root.char_list())
+
     next = @entries[position].affix
     word = next.apply(word, @sounds) else fail :does_not_fit(next.name)
   }
@@ -105,8 +127,23 @@ pub fn Grammar.build(self, root: Str, affixes: [Text]) -> Text fails BuildError 
 
 // Returns the positions of the named affixes, from the root outward.
 fn Grammar.choose(self, names: [Text]) -> List<Int> fails BuildError {
+  claim if succeeds {
+    @is_in_order(result) and is_permutation(@names_at(result), names) and not @is_forbidden(names)
+  }
+
+  claim every positions: List<Int> {
+    if @is_in_order(positions) and @names_at(positions) == names and not @is_forbidden(names) {
+      succeeds and result == positions
+    }
+  }
+
   var chosen = List<Int>()
-  for name in names {
+  for at, name in names {
+    invariant chosen.size == at
+    invariant every i, position in chosen {
+      0 <= position < @entries.size and @entries[position].affix.name == names[i]
+    }
+
     chosen.push(position_of(@entries, name) else fail :unknown_affix(name))
   }
 
@@ -124,9 +161,46 @@ fn Grammar.choose(self, names: [Text]) -> List<Int> fails BuildError {
 
 // Returns a forbidden combination whose affixes are all among `names`, if there is one.
 fn Grammar.forbidden_among(self, names: [Text]) -> read List<Text>? {
+  claim (result is not none) == @is_forbidden(names)
+
   @forbidden.first_where(combination => combination.all(name => names.has(name)))
 }
 
 fn position_of(entries: [Entry], name: Str) -> Int? {
   entries.find_where(entry => entry.affix.name == name)
+}
+
+// The claims are written in terms of these definitions.
+
+// The affixes are listed layer by layer, and no two have the same name.
+spec fn is_well_formed(entries: [Entry]) -> Bool {
+  every j in 0..entries.size {
+    every i in 0..j {
+      entries[i].layer <= entries[j].layer and entries[i].affix.name != entries[j].affix.name
+    }
+  }
+}
+
+// Each position is that of an affix, in a later layer than the one before it.
+spec fn Grammar.is_in_order(self, positions: [Int]) -> Bool {
+  (every position in positions { 0 <= position < @entries.size }) and every i in 1..positions.size {
+    @entries[positions[i - 1]].layer < @entries[positions[i]].layer
+  }
+}
+
+spec fn Grammar.is_forbidden(self, names: [Text]) -> Bool {
+  any combination in @forbidden {
+    every name in combination { names.has(name) }
+  }
+}
+
+spec fn Grammar.names_at(self, positions: [Int]) -> [Text] {
+  positions.map(position => @entries.get(position)?.affix.name else "")
+}
+
+// What a stem is after each of the affixes at these positions in turn.
+spec fn Grammar.derive(self, positions: [Int], stem: [Char]) -> [Char]? {
+  first = positions.first() else return stem
+  entry = try @entries.get(first)
+  @derive(positions[1..], try entry.affix.apply(stem, @sounds))
 }
