@@ -46,7 +46,7 @@ fn Affix.then(take self, take change: Change) -> Affix {
 
 // Makes all of the changes, or returns none if any of them doesn't fit.
 internal fn Affix.apply(self, stem: [Char], sounds: Sounds) -> List<Char>? {
-  claim result == after_all(@changes, stem, sounds)
+  claim result == @word_from(stem, sounds)
 
   var word = copy stem
   for at, change in @changes {
@@ -60,9 +60,9 @@ internal fn Affix.apply(self, stem: [Char], sounds: Sounds) -> List<Char>? {
 
 // Returns every stem that the affix turns into `word`. One may be listed more than once.
 internal fn Affix.undo(self, word: [Char], sounds: Sounds) -> List<List<Char>> {
-  claim every stem in result { after_all(@changes, stem, sounds) == word }
+  claim every stem in result { @word_from(stem, sounds) == word }
   claim every stem: List<Char> {
-    if after_all(@changes, stem, sounds) == word { result.has(stem) }
+    if @word_from(stem, sounds) == word { result.has(stem) }
   }
 
   var stems: List<List<Char>> = [word]
@@ -78,8 +78,14 @@ internal fn Affix.undo(self, word: [Char], sounds: Sounds) -> List<List<Char>> {
   stems
 }
 
+internal spec fn Affix.word_from(self, stem: [Char], sounds: Sounds) -> [Char]? {
+  after_all(@changes, stem, sounds)
+}
+
 // What a stem is after each of the changes in turn.
 spec fn after_all(changes: [Change], stem: [Char], sounds: Sounds) -> [Char]? {
+  claim if result is some(word) { word.size <= max(stem.size, Size.max_items()) }
+
   first = changes.first() else return stem
   after_all(changes[1..], try first.apply(stem, sounds), sounds)
 }

@@ -3,7 +3,7 @@
 
 pub module
 
-part search
+part search, proofs/search_steps
 
 import ./affix
 import ./form
@@ -98,23 +98,29 @@ pub fn Grammar.new(
 // they're named in.
 pub fn Grammar.build(self, root: Str, affixes: [Text]) -> Text fails BuildError {
   // A word never has a forbidden combination, or two affixes from one layer.
-  claim if succeeds { not @is_forbidden(affixes) }
+  claim if succeeds { root != "" and not @is_forbidden(affixes) }
   claim if succeeds {
     @choose(affixes) returns chosen
       and @is_in_order(chosen)
       and @derive(chosen, root.char_list()) is some(letters)
-      and result == Text.from_chars(letters)
+      and spells(letters, result)
   }
 
-  claim succeeds
-    == (root != ""
-      and @choose(affixes) returns chosen
-      and @derive(chosen, root.char_list()) is not none)
+  // Affixes that may go together, and that fit, are never refused.
+  claim every text: Text {
+    if @makes(root, affixes, text) { succeeds and result == text }
+  }
 
   if root.is_empty() { fail :empty_root }
 
   chosen = @choose(affixes)
   var word = root.char_list()
+  prove every stem: List<Char> {
+    if spells(stem, root) { stem == word }
+  } by {
+    spelling_is_unique(root, stem, root, word)
+  }
+
   for at, position in chosen {
     invariant @derive(chosen[at..], word) == @derive(chosen, root.char_list())
 
@@ -122,7 +128,14 @@ pub fn Grammar.build(self, root: Str, affixes: [Text]) -> Text fails BuildError 
     word = next.apply(word, @sounds) else fail :does_not_fit(next.name)
   }
 
-  Text.from_chars(word)
+  built = Text.from_chars(word)
+  prove every text: Text {
+    if spells(word, text) { text == built }
+  } by {
+    spelling_is_unique(text, word, built, word)
+  }
+
+  built
 }
 
 // Returns the positions of the named affixes, from the root outward.
@@ -202,5 +215,20 @@ spec fn Grammar.names_at(self, positions: [Int]) -> [Text] {
 spec fn Grammar.derive(self, positions: [Int], stem: [Char]) -> [Char]? {
   first = positions.first() else return stem
   entry = try @entries.get(first)
-  @derive(positions[1..], try entry.affix.apply(stem, @sounds))
+  @derive(positions[1..], try entry.affix.word_from(stem, @sounds))
+}
+
+spec fn spells(letters: [Char], text: Str) -> Bool {
+  utf8_chars(text) == letters.map(letter => Int(u32(letter)))
+}
+
+// Whether the affixes may go together, are named from the root outward, and make `word` of `root`.
+spec fn Grammar.makes(self, root: Str, names: [Text], word: Str) -> Bool {
+  root != "" and not @is_forbidden(names) and any candidate: Candidate {
+    spells(candidate.stem, root)
+      and @is_in_order(candidate.removed)
+      and @names_at(candidate.removed) == names
+      and @derive(candidate.removed, candidate.stem) is some(letters)
+      and spells(letters, word)
+  }
 }

@@ -12,29 +12,152 @@ type Candidate { stem: List<Char>, removed: List<Int> }
 // Returns every way to build `word` from one of `roots`, which is none for an unknown word. Those
 // with the fewest affixes come first, and ties go by the root and then by the affixes' names.
 pub fn Grammar.analyze(self, word: Str, roots: Set<Text>) -> List<Analysis> {
-  var analyses = @candidates(word.char_list()).filter_map(each => @confirm(each, roots))
-  analyses.sort_by(rank)
+  // Every analysis rebuilds the word exactly, from one of the roots.
+  claim every analysis in result { @build(analysis.root, analysis.affixes) == word }
+  claim every analysis in result { roots.has(analysis.root) }
+
+  // No way to build the word from one of the roots is missed.
+  claim every root in roots {
+    every affixes: List<Text> {
+      if @build(root, affixes) returns built and built == word {
+        any analysis in result {
+          analysis.root == root and is_permutation(analysis.affixes, affixes)
+        }
+      }
+    }
+  }
+
+  // The order is fixed, and no analysis is repeated.
+  claim every i in 1..result.size { comes_before(result[i - 1], result[i]) }
+
+  letters = word.char_list()
+  candidates = @candidates(letters)
+  var analyses = candidates.filter_map(each => @confirm(each, roots))
+  spec confirmed = analyses
+  analyses = in_fixed_order(analyses)
+
+  prove every analysis in confirmed {
+    any candidate in candidates { @is_analysis_of(analysis, candidate) }
+  }
+
+  prove every analysis in analyses {
+    any candidate in candidates { @is_analysis_of(analysis, candidate) }
+  }
+
+  prove every analysis in analyses {
+    every candidate in candidates {
+      if @is_analysis_of(analysis, candidate) { @makes(analysis.root, analysis.affixes, word) }
+    }
+  } by {
+    candidate_rebuilds(self, candidate, analysis, word, letters)
+  }
+
+  prove every analysis in analyses { @makes(analysis.root, analysis.affixes, word) }
+
+  prove every root in roots {
+    every affixes: List<Text> {
+      if @build(root, affixes) returns built and built == word {
+        any analysis in confirmed {
+          analysis.root == root and is_permutation(analysis.affixes, affixes)
+        }
+      }
+    }
+  } by {
+    built_word_has_candidate(self, root, affixes, word, letters)
+  }
+
+  analyses
+}
+
+// Sorts the analyses, and drops any that are listed twice.
+fn in_fixed_order(take analyses: List<Analysis>) -> List<Analysis> {
+  claim every analysis in result { (old analyses).has(analysis) }
+  claim every analysis in old analyses { result.has(analysis) }
+  claim every i in 1..result.size { comes_before(result[i - 1], result[i]) }
+
+  prove every a in analyses {
+    every b in analyses {
+      every c in analyses {
+        not comes_before(a, c) or comes_before(a, b) or comes_before(b, c)
+      }
+    }
+  }
+
+  prove is_strict_weak_order(analyses, comes_before)
+  analyses.sort_with(comes_before)
+  prove analyses.sorted(comes_before)
   analyses.dedup()
+  prove every i in 1..analyses.size { not comes_before(analyses[i], analyses[i - 1]) }
   analyses
 }
 
 // Returns the words to index or search for in place of `word`. They're the roots of its analyses,
 // in that order and once each. An unknown word is returned whole.
 pub fn Grammar.roots_of(self, word: Str, roots: Set<Text>) -> List<Text> {
+  spec analyses = @analyze(word, roots)
+
+  // An unknown word stays whole, and a known one gives just the roots that fit.
+  claim if analyses.is_empty() {
+    result == [word]
+  } else {
+    (every analysis in analyses { result.has(analysis.root) }) and every root in result {
+      any analysis in analyses { analysis.root == root }
+    }
+  }
+
   var found = List<Text>()
   for analysis in take @analyze(word, roots) { found.push_unique(analysis.root) }
   if found.is_empty() { [word] } else { found }
 }
 
-fn rank(analysis: Analysis) -> (Int, Str, [Text]) {
-  (analysis.affixes.size, analysis.root, analysis.affixes)
+fn comes_before(a: Analysis, b: Analysis) -> Bool {
+  if a.affixes.size != b.affixes.size { return a.affixes.size < b.affixes.size }
+  if a.root != b.root { a.root < b.root } else { a.affixes < b.affixes }
 }
 
 // Returns every way to remove at most one affix of each layer.
-fn Grammar.candidates(self, take word: List<Char>) -> List<Candidate> {
+fn Grammar.candidates(self, word: [Char]) -> List<Candidate> {
+  claim every candidate in result { @leads_to(candidate, word) }
+  claim every candidate: Candidate {
+    if @leads_to(candidate, word) { result.has(candidate) }
+  }
+
   var found: List<Candidate> = [Candidate { stem: word, removed: [] }]
   for position in reverse 0..@entries.size {
+    invariant every candidate in found {
+      @leads_to(candidate, word) and candidate.is_from(position)
+    }
+
+    invariant every candidate: Candidate {
+      if @leads_to(candidate, word) and candidate.is_from(position) { found.has(candidate) }
+    }
+
     peeled = found.flat_map(candidate => @peel(candidate, position))
+    prove every outer in found {
+      every inner: Candidate {
+        if @is_peeled(inner, outer, position) { @leads_to(inner, word) and inner.is_from(position) }
+      }
+    } by {
+      peeling_is_sound(self, inner, outer, position, word)
+    }
+
+    prove every inner in peeled {
+      any outer in found { @is_peeled(inner, outer, position) }
+    }
+
+    prove every inner in peeled { @leads_to(inner, word) and inner.is_from(position) }
+    prove every outer in found {
+      every inner: Candidate {
+        if @is_peeled(inner, outer, position) { peeled.has(inner) }
+      }
+    }
+
+    prove every inner: Candidate {
+      if @leads_to(inner, word) and inner.removed.first() == position { peeled.has(inner) }
+    } by {
+      peeling_is_complete(self, inner, position, word)
+    }
+
     found.append(peeled)
   }
 
@@ -43,6 +166,11 @@ fn Grammar.candidates(self, take word: List<Char>) -> List<Candidate> {
 
 // Returns the ways to remove one more affix, the one at `position`.
 fn Grammar.peel(self, candidate: Candidate, position: Int) -> List<Candidate> {
+  claim every inner in result { @is_peeled(inner, candidate, position) }
+  claim every inner: Candidate {
+    if @is_peeled(inner, candidate, position) { result.has(inner) }
+  }
+
   entry = @entries[position]
   if candidate.removed.first() is some(outer) and @entries[outer].layer == entry.layer { return [] }
 
@@ -52,10 +180,58 @@ fn Grammar.peel(self, candidate: Candidate, position: Int) -> List<Candidate> {
 
 // Returns a candidate's analysis, if its stem is a root and its affixes may go together.
 fn Grammar.confirm(self, candidate: Candidate, roots: Set<Text>) -> Analysis? {
+  claim if result is some(analysis) {
+    @is_analysis_of(analysis, candidate) and roots.has(analysis.root)
+  }
+
+  claim every listed in roots {
+    if listed != ""
+        and spells(candidate.stem, listed)
+        and not @is_forbidden(@names_at(candidate.removed)) {
+      result?.root == listed
+    }
+  }
+
   root = Text.from_chars(candidate.stem)
+  prove every listed in roots {
+    if spells(candidate.stem, listed) { listed == root }
+  } by {
+    spelling_is_unique(listed, candidate.stem, root, candidate.stem)
+  }
+
   if root.is_empty() or not roots.has(root) { return none }
 
   affixes = candidate.removed.map(position => @entries[position].affix.name)
   if @forbidden_among(affixes) is not none { return none }
   Analysis { root, affixes }
+}
+
+// Whether adding the removed affixes again is allowed by their layers, and gives `word`.
+spec fn Grammar.leads_to(self, candidate: Candidate, word: [Char]) -> Bool {
+  opaque
+
+  @is_in_order(candidate.removed) and @derive(candidate.removed, candidate.stem) == word
+}
+
+// Whether the innermost affix that was removed, if any, is at `position` or later.
+spec fn Candidate.is_from(self, position: Int) -> Bool {
+  @removed.is_empty() or @removed[0] >= position
+}
+
+// Whether `inner` is `outer` without the affix at `position`.
+spec fn Grammar.is_peeled(self, inner: Candidate, outer: Candidate, position: Int) -> Bool {
+  opaque
+
+  @entries.get(position) is some(entry)
+    and inner.removed == [position] + outer.removed
+    and entry.affix.word_from(inner.stem, @sounds) == outer.stem
+    and (outer.removed.is_empty() or @entries.get(outer.removed[0])?.layer != entry.layer)
+}
+
+// Whether the analysis spells out the candidate, and has a root and affixes that `build` accepts.
+spec fn Grammar.is_analysis_of(self, analysis: Analysis, candidate: Candidate) -> Bool {
+  spells(candidate.stem, analysis.root)
+    and analysis.root != ""
+    and analysis.affixes == @names_at(candidate.removed)
+    and not @is_forbidden(analysis.affixes)
 }
