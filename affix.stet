@@ -89,3 +89,19 @@ spec fn after_all(changes: [Change], stem: [Char], sounds: Sounds) -> [Char]? {
   first = changes.first() else return stem
   after_all(changes[1..], try first.apply(stem, sounds), sounds)
 }
+
+// A paired affix always adds both of its halves, and is never removed from a word that lacks one.
+pub proof fn pair_is_never_split(
+  name: Str,
+  before: Str,
+  after: Str,
+  stem: List<Char>,
+  word: List<Char>,
+  sounds: Sounds,
+) {
+  claim if Affix(name).prefix(before).suffix(after) returns pair {
+    (pair.apply(stem, sounds) == word) == (word == before.char_list() + stem + after.char_list())
+      and pair.undo(word, sounds).has(stem)
+        == (word == before.char_list() + stem + after.char_list())
+  }
+}

@@ -67,15 +67,37 @@ pub fn Grammar.new(
   layers: [List<Affix>],
   forbidden: [List<Text>] = [],
 ) -> Grammar fails GrammarError {
+  // The grammar has just the affixes that were declared, each in its layer, and forbids what it was
+  // told to.
+  claim if succeeds {
+    result.forbidden == forbidden and every entry in result.entries { is_declared(entry, layers) }
+  }
+
+  claim if succeeds {
+    every layer, affixes in layers {
+      every each in affixes { has_entry(result.entries, each, layer) }
+    }
+  }
+
   // Counting vowels would find the one in such a digraph, and an infix would split it.
   if sounds.digraph_with_vowel() is some(digraph) { fail :vowel_in_digraph(digraph) }
 
   var entries = List<Entry>()
   for layer, affixes in layers {
     invariant is_well_formed(entries) and every entry in entries { entry.layer < layer }
+    invariant every entry in entries { is_declared(entry, layers) }
+    invariant every done in 0..layer {
+      every each in layers[done] { has_entry(entries, each, done) }
+    }
 
-    for each in affixes {
+    for at, each in affixes {
       invariant is_well_formed(entries) and every entry in entries { entry.layer <= layer }
+      invariant every entry in entries { is_declared(entry, layers) }
+      invariant every done in 0..layer {
+        every other in layers[done] { has_entry(entries, other, done) }
+      }
+
+      invariant every other in affixes[..at] { has_entry(entries, other, layer) }
 
       if position_of(entries, each.name) is not none { fail :duplicate_name(each.name) }
       entries.push(Entry { affix: each, layer })
@@ -192,6 +214,15 @@ spec fn is_well_formed(entries: [Entry]) -> Bool {
       entries[i].layer <= entries[j].layer and entries[i].affix.name != entries[j].affix.name
     }
   }
+}
+
+spec fn is_declared(entry: Entry, layers: [List<Affix>]) -> Bool {
+  0 <= entry.layer < layers.size
+    and any each in layers[entry.layer] { identical(each, entry.affix) }
+}
+
+spec fn has_entry(entries: [Entry], declared: Affix, layer: Int) -> Bool {
+  any entry in entries { identical(entry.affix, declared) and entry.layer == layer }
 }
 
 // Each position is that of an affix, in a later layer than the one before it.

@@ -16,6 +16,13 @@ pub fn Grammar.analyze(self, word: Str, roots: Set<Text>) -> List<Analysis> {
   claim every analysis in result { @build(analysis.root, analysis.affixes) == word }
   claim every analysis in result { roots.has(analysis.root) }
 
+  // None has a forbidden combination, or affixes that are out of order.
+  claim every analysis in result {
+    not @is_forbidden(analysis.affixes) and any positions: List<Int> {
+      @is_in_order(positions) and @names_at(positions) == analysis.affixes
+    }
+  }
+
   // No way to build the word from one of the roots is missed.
   claim every root in roots {
     every affixes: List<Text> {
@@ -111,6 +118,8 @@ pub fn Grammar.roots_of(self, word: Str, roots: Set<Text>) -> List<Text> {
 }
 
 fn comes_before(a: Analysis, b: Analysis) -> Bool {
+  claim result == ((a.affixes.size, a.root, a.affixes) < (b.affixes.size, b.root, b.affixes))
+
   if a.affixes.size != b.affixes.size { return a.affixes.size < b.affixes.size }
   if a.root != b.root { a.root < b.root } else { a.affixes < b.affixes }
 }
