@@ -3,6 +3,8 @@
 
 pub module
 
+must not panic
+
 part search, proofs/search_steps
 
 import ./affix

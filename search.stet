@@ -39,7 +39,7 @@ pub fn Grammar.analyze(self, word: Str, roots: Set<Text>) -> List<Analysis> {
 
   letters = word.char_list()
   candidates = @candidates(letters)
-  var analyses = candidates.filter_map(each => @confirm(each, roots))
+  var analyses = @confirm(candidates, roots)
   spec confirmed = analyses
   analyses = in_fixed_order(analyses)
 
@@ -175,6 +175,8 @@ fn Grammar.candidates(self, word: [Char]) -> List<Candidate> {
 
 // Returns the ways to remove one more affix, the one at `position`.
 fn Grammar.peel(self, candidate: Candidate, position: Int) -> List<Candidate> {
+  proved require 0 <= position < @entries.size
+  proved require every outer in candidate.removed { 0 <= outer < @entries.size }
   claim every inner in result { @is_peeled(inner, candidate, position) }
   claim every inner: Candidate {
     if @is_peeled(inner, candidate, position) { result.has(inner) }
@@ -187,32 +189,30 @@ fn Grammar.peel(self, candidate: Candidate, position: Int) -> List<Candidate> {
     .map(stem => Candidate { stem, removed: [position] + candidate.removed })
 }
 
-// Returns a candidate's analysis, if its stem is a root and its affixes may go together.
-fn Grammar.confirm(self, candidate: Candidate, roots: Set<Text>) -> Analysis? {
-  claim if result is some(analysis) {
-    @is_analysis_of(analysis, candidate) and roots.has(analysis.root)
-  }
+// Returns the analyses of the candidates whose stems are roots, and whose affixes may go together.
+fn Grammar.confirm(self, candidates: [Candidate], roots: Set<Text>) -> List<Analysis> {
+  proved require every candidate in candidates { @is_in_order(candidate.removed) }
+  claim @are_analyses_of(result, candidates, roots)
 
-  claim every listed in roots {
-    if listed != ""
-        and spells(candidate.stem, listed)
-        and not @is_forbidden(@names_at(candidate.removed)) {
-      result?.root == listed
+  var analyses = List<Analysis>()
+  for at, candidate in candidates {
+    invariant @are_analyses_of(analyses, candidates[..at], roots)
+
+    root = Text.from_chars(candidate.stem)
+    prove every listed in roots {
+      if spells(candidate.stem, listed) { listed == root }
+    } by {
+      spelling_is_unique(listed, candidate.stem, root, candidate.stem)
     }
+
+    if root.is_empty() or not roots.has(root) { continue }
+
+    affixes = candidate.removed.map(position => @entries[position].affix.name)
+    prove affixes == @names_at(candidate.removed)
+    if @forbidden_among(affixes) is none { analyses.push(Analysis { root, affixes }) }
   }
 
-  root = Text.from_chars(candidate.stem)
-  prove every listed in roots {
-    if spells(candidate.stem, listed) { listed == root }
-  } by {
-    spelling_is_unique(listed, candidate.stem, root, candidate.stem)
-  }
-
-  if root.is_empty() or not roots.has(root) { return none }
-
-  affixes = candidate.removed.map(position => @entries[position].affix.name)
-  if @forbidden_among(affixes) is not none { return none }
-  Analysis { root, affixes }
+  analyses
 }
 
 // Whether adding the removed affixes again is allowed by their layers, and gives `word`.
@@ -243,4 +243,28 @@ spec fn Grammar.is_analysis_of(self, analysis: Analysis, candidate: Candidate) -
     and analysis.root != ""
     and analysis.affixes == @names_at(candidate.removed)
     and not @is_forbidden(analysis.affixes)
+}
+
+// Whether these are the analyses of just those candidates that have one with a listed root.
+spec fn Grammar.are_analyses_of(
+  self,
+  analyses: [Analysis],
+  candidates: [Candidate],
+  roots: Set<Text>,
+) -> Bool {
+  (every analysis in analyses {
+    roots.has(analysis.root)
+      and any candidate in candidates { @is_analysis_of(analysis, candidate) }
+  })
+    and every candidate in candidates {
+      every root in roots {
+        if root != ""
+            and spells(candidate.stem, root)
+            and not @is_forbidden(@names_at(candidate.removed)) {
+          any analysis in analyses {
+            analysis.root == root and analysis.affixes == @names_at(candidate.removed)
+          }
+        }
+      }
+    }
 }
