@@ -87,10 +87,6 @@ pub fn Grammar.new(
   var entries = List<Entry>()
   for layer, affixes in layers {
     invariant is_well_formed(entries) and every entry in entries { entry.layer < layer }
-    invariant every entry in entries { is_declared(entry, layers) }
-    invariant every done in 0..layer {
-      every each in layers[done] { has_entry(entries, each, done) }
-    }
 
     for at, each in affixes {
       invariant is_well_formed(entries) and every entry in entries { entry.layer <= layer }
@@ -152,14 +148,7 @@ pub fn Grammar.build(self, root: Str, affixes: [Text]) -> Text fails BuildError 
     word = next.apply(word, @sounds) else fail :does_not_fit(next.name)
   }
 
-  built = Text.from_chars(word)
-  prove every text: Text {
-    if spells(word, text) { text == built }
-  } by {
-    spelling_is_unique(text, word, built, word)
-  }
-
-  built
+  Text.from_chars(word)
 }
 
 // Returns the positions of the named affixes, from the root outward.

@@ -20,14 +20,7 @@ internal fn Infix.guesses(self, word: [Char], sounds: Sounds) -> List<List<Char>
     if @insert(stem, sounds) == word { result.has(stem) }
   }
 
-  places = @places_in(word, sounds)
-  prove every stem: List<Char> {
-    if @place_in(stem, sounds) is some(at) and word == stem[..at] + @text + stem[at..] {
-      places.has(at) and @remove_at(word, at) == stem
-    }
-  }
-
-  places.filter_map(at => @remove_at(word, at))
+  @places_in(word, sounds).filter_map(at => @remove_at(word, at))
 }
 
 fn Infix.place_in(self, stem: [Char], sounds: Sounds) -> Size? {

@@ -43,14 +43,6 @@ pub fn Grammar.analyze(self, word: Str, roots: Set<Text>) -> List<Analysis> {
   spec confirmed = analyses
   analyses = in_fixed_order(analyses)
 
-  prove every analysis in confirmed {
-    any candidate in candidates { @is_analysis_of(analysis, candidate) }
-  }
-
-  prove every analysis in analyses {
-    any candidate in candidates { @is_analysis_of(analysis, candidate) }
-  }
-
   prove every analysis in analyses {
     every candidate in candidates {
       if @is_analysis_of(analysis, candidate) { @makes(analysis.root, analysis.affixes, word) }
@@ -58,8 +50,6 @@ pub fn Grammar.analyze(self, word: Str, roots: Set<Text>) -> List<Analysis> {
   } by {
     candidate_rebuilds(self, candidate, analysis, word, letters)
   }
-
-  prove every analysis in analyses { @makes(analysis.root, analysis.affixes, word) }
 
   prove every root in roots {
     every affixes: List<Text> {
@@ -73,28 +63,6 @@ pub fn Grammar.analyze(self, word: Str, roots: Set<Text>) -> List<Analysis> {
     built_word_has_candidate(self, root, affixes, word, letters)
   }
 
-  analyses
-}
-
-// Sorts the analyses, and drops any that are listed twice.
-fn in_fixed_order(take analyses: List<Analysis>) -> List<Analysis> {
-  claim every analysis in result { (old analyses).has(analysis) }
-  claim every analysis in old analyses { result.has(analysis) }
-  claim every i in 1..result.size { comes_before(result[i - 1], result[i]) }
-
-  prove every a in analyses {
-    every b in analyses {
-      every c in analyses {
-        not comes_before(a, c) or comes_before(a, b) or comes_before(b, c)
-      }
-    }
-  }
-
-  prove is_strict_weak_order(analyses, comes_before)
-  analyses.sort_with(comes_before)
-  prove analyses.sorted(comes_before)
-  analyses.dedup()
-  prove every i in 1..analyses.size { not comes_before(analyses[i], analyses[i - 1]) }
   analyses
 }
 
@@ -115,6 +83,19 @@ pub fn Grammar.roots_of(self, word: Str, roots: Set<Text>) -> List<Text> {
   var found = List<Text>()
   for analysis in take @analyze(word, roots) { found.push_unique(analysis.root) }
   if found.is_empty() { [word] } else { found }
+}
+
+// Sorts the analyses, and drops any that are listed twice.
+fn in_fixed_order(take analyses: List<Analysis>) -> List<Analysis> {
+  claim every analysis in result { (old analyses).has(analysis) }
+  claim every analysis in old analyses { result.has(analysis) }
+  claim every i in 1..result.size { comes_before(result[i - 1], result[i]) }
+
+  prove is_strict_weak_order(analyses, comes_before)
+  analyses.sort_with(comes_before)
+  analyses.dedup()
+  prove every i in 1..analyses.size { not comes_before(analyses[i], analyses[i - 1]) }
+  analyses
 }
 
 fn comes_before(a: Analysis, b: Analysis) -> Bool {
@@ -208,63 +189,8 @@ fn Grammar.confirm(self, candidates: [Candidate], roots: Set<Text>) -> List<Anal
     if root.is_empty() or not roots.has(root) { continue }
 
     affixes = candidate.removed.map(position => @entries[position].affix.name)
-    prove affixes == @names_at(candidate.removed)
     if @forbidden_among(affixes) is none { analyses.push(Analysis { root, affixes }) }
   }
 
   analyses
-}
-
-// Whether adding the removed affixes again is allowed by their layers, and gives `word`.
-spec fn Grammar.leads_to(self, candidate: Candidate, word: [Char]) -> Bool {
-  opaque
-
-  @is_in_order(candidate.removed) and @derive(candidate.removed, candidate.stem) == word
-}
-
-// Whether the innermost affix that was removed, if any, is at `position` or later.
-spec fn Candidate.is_from(self, position: Int) -> Bool {
-  @removed.is_empty() or @removed[0] >= position
-}
-
-// Whether `inner` is `outer` without the affix at `position`.
-spec fn Grammar.is_peeled(self, inner: Candidate, outer: Candidate, position: Int) -> Bool {
-  opaque
-
-  @entries.get(position) is some(entry)
-    and inner.removed == [position] + outer.removed
-    and entry.affix.word_from(inner.stem, @sounds) == outer.stem
-    and (outer.removed.is_empty() or @entries.get(outer.removed[0])?.layer != entry.layer)
-}
-
-// Whether the analysis spells out the candidate, and has a root and affixes that `build` accepts.
-spec fn Grammar.is_analysis_of(self, analysis: Analysis, candidate: Candidate) -> Bool {
-  spells(candidate.stem, analysis.root)
-    and analysis.root != ""
-    and analysis.affixes == @names_at(candidate.removed)
-    and not @is_forbidden(analysis.affixes)
-}
-
-// Whether these are the analyses of just those candidates that have one with a listed root.
-spec fn Grammar.are_analyses_of(
-  self,
-  analyses: [Analysis],
-  candidates: [Candidate],
-  roots: Set<Text>,
-) -> Bool {
-  (every analysis in analyses {
-    roots.has(analysis.root)
-      and any candidate in candidates { @is_analysis_of(analysis, candidate) }
-  })
-    and every candidate in candidates {
-      every root in roots {
-        if root != ""
-            and spells(candidate.stem, root)
-            and not @is_forbidden(@names_at(candidate.removed)) {
-          any analysis in analyses {
-            analysis.root == root and analysis.affixes == @names_at(candidate.removed)
-          }
-        }
-      }
-    }
 }

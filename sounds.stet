@@ -61,8 +61,6 @@ internal fn Sounds.through_vowel(self, letters: [Char], count: Int) -> Size? {
 
   var seen = 0
   for at, letter in letters {
-    invariant seen == letters[..at].count(each => @vowels.has(each))
-
     if not @vowels.has(letter) { continue }
     seen += 1
     if seen == count { return at + 1 }

@@ -1,8 +1,62 @@
-// The lemmas behind the claims in search.stet.
+// The definitions and lemmas behind the claims in search.stet.
 
 part of affixes
 
 import unicode
+
+// Whether adding the removed affixes again is allowed by their layers, and gives `word`.
+spec fn Grammar.leads_to(self, candidate: Candidate, word: [Char]) -> Bool {
+  opaque
+
+  @is_in_order(candidate.removed) and @derive(candidate.removed, candidate.stem) == word
+}
+
+// Whether the innermost affix that was removed, if any, is at `position` or later.
+spec fn Candidate.is_from(self, position: Int) -> Bool {
+  @removed.is_empty() or @removed[0] >= position
+}
+
+// Whether `inner` is `outer` without the affix at `position`.
+spec fn Grammar.is_peeled(self, inner: Candidate, outer: Candidate, position: Int) -> Bool {
+  opaque
+
+  @entries.get(position) is some(entry)
+    and inner.removed == [position] + outer.removed
+    and entry.affix.word_from(inner.stem, @sounds) == outer.stem
+    and (outer.removed.is_empty() or @entries.get(outer.removed[0])?.layer != entry.layer)
+}
+
+// Whether the analysis spells out the candidate, and has a root and affixes that `build` accepts.
+spec fn Grammar.is_analysis_of(self, analysis: Analysis, candidate: Candidate) -> Bool {
+  spells(candidate.stem, analysis.root)
+    and analysis.root != ""
+    and analysis.affixes == @names_at(candidate.removed)
+    and not @is_forbidden(analysis.affixes)
+}
+
+// Whether these are the analyses of just those candidates that have one with a listed root.
+spec fn Grammar.are_analyses_of(
+  self,
+  analyses: [Analysis],
+  candidates: [Candidate],
+  roots: Set<Text>,
+) -> Bool {
+  (every analysis in analyses {
+    roots.has(analysis.root)
+      and any candidate in candidates { @is_analysis_of(analysis, candidate) }
+  })
+    and every candidate in candidates {
+      every root in roots {
+        if root != ""
+            and spells(candidate.stem, root)
+            and not @is_forbidden(@names_at(candidate.removed)) {
+          any analysis in analyses {
+            analysis.root == root and analysis.affixes == @names_at(candidate.removed)
+          }
+        }
+      }
+    }
+}
 
 // A text has only one list of letters, and a list of letters spells only one text.
 proof fn spelling_is_unique(a: Str, a_letters: [Char], b: Str, b_letters: [Char]) {
@@ -24,8 +78,6 @@ proof fn peeling_is_sound(
   require grammar.leads_to(outer, word), outer.is_from(position + 1)
   require grammar.is_peeled(inner, outer, position)
   claim grammar.leads_to(inner, word) and inner.is_from(position)
-
-  prove inner.removed[1..] == outer.removed
 }
 
 // A candidate whose innermost affix is at `position` comes from one that still has that affix.
@@ -36,15 +88,9 @@ proof fn peeling_is_complete(grammar: Grammar, inner: Candidate, position: Int, 
       and outer.is_from(position + 1)
       and grammar.is_peeled(inner, outer, position)
   }
-
-  if grammar.entries[position].affix.word_from(inner.stem, grammar.sounds) is some(stem) {
-    outer = Candidate { stem, removed: inner.removed[1..] }
-    prove grammar.leads_to(outer, word)
-      and outer.is_from(position + 1)
-      and grammar.is_peeled(inner, outer, position)
-  }
 }
 
+// Building a candidate's analysis gives the word that the candidate came from.
 proof fn candidate_rebuilds(
   grammar: Grammar,
   candidate: Candidate,
@@ -55,11 +101,9 @@ proof fn candidate_rebuilds(
   require spells(letters, word), grammar.leads_to(candidate, letters)
   require grammar.is_analysis_of(analysis, candidate)
   claim grammar.makes(analysis.root, analysis.affixes, word)
-
-  prove grammar.is_in_order(candidate.removed)
-  prove grammar.derive(candidate.removed, candidate.stem) == letters
 }
 
+// Each way to build a word is one of its candidates.
 proof fn built_word_has_candidate(
   grammar: Grammar,
   root: Str,
@@ -78,9 +122,7 @@ proof fn built_word_has_candidate(
 
   if grammar.choose(affixes) returns removed
       and grammar.derive(removed, root.char_list()) is some(derived) {
-    spelling_is_unique(word, derived, word, letters)
     candidate = Candidate { stem: root.char_list(), removed }
     prove grammar.leads_to(candidate, letters)
-    prove not grammar.is_forbidden(grammar.names_at(candidate.removed))
   }
 }
