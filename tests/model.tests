@@ -3,14 +3,27 @@
 
 import affixes { Affix, Analysis, Form, Grammar, Part, Place, Sounds }
 
-// With so few letters, words often have several analyses. n and g make the digraph.
+// With so few letters, words often have several analyses. n and g make the digraphs.
 type Letter = a | i | n | g
 type Letters = List<Letter> where it.size <= 2
 type Root = List<Letter> where it.size <= 4
 type Count = Int where 0 <= it <= 2
 
-type Condition = always | beside(Letters, Letters) | only_for(Root) | vowels(Count)
-type Shape { text: Letters, replaces: Letter?, condition: Condition }
+type Digraph = List<Letter> where it.size <= 3 and it.all(letter => letter is :n | :g)
+type Digraphs = List<Digraph> where it.size <= 4
+
+type Neighbors = List<Letters> where it.size <= 3
+type Stems = List<Root> where it.size <= 3
+
+// A form with several conditions seldom fits, so most forms have one or none.
+type Condition =
+  | always
+  | beside(Letters, Letters)
+  | only_for(Root)
+  | vowels(Count)
+  | several(Neighbors, Stems, Count?)
+
+type Shape { text: Letters, replaces: Letters?, condition: Condition }
 type Shapes = List<Shape> where 1 <= it.size <= 3
 
 type Step =
@@ -23,12 +36,18 @@ type Step =
 type Steps = List<Step> where 1 <= it.size <= 2
 type Layer = List<Steps> where 1 <= it.size <= 2
 
-// The affix at index j of layer i is named "ij". A pair of indexes picks a forbidden combination.
-type Language { layers: [Layer; 3], roots: [Root; 6], forbidden: (u8, u8)? }
+// Each number picks one of the affixes.
+type Combination = List<u8> where 1 <= it.size <= 3
+type Combinations = List<Combination> where it.size <= 3
+
+// The affix at index j of layer i is named "ij".
+type Language { layers: [Layer; 3], roots: [Root; 6], forbidden: Combinations, digraphs: Digraphs }
 
 fn spell(letters: [Letter]) -> Text { letters.map(letter => Text(letter.name)).join("") }
 
-fn Shape.swallowed(self) -> Text { @replaces?.name else "" }
+fn spell_all(words: [List<Letter>]) -> List<Text> { words.map(word => spell(word)) }
+
+fn Shape.swallowed(self) -> Text { spell(@replaces else return "") }
 
 fn Language.names(self) -> List<Text> {
   var names = List<Text>()
@@ -40,9 +59,8 @@ fn Language.names(self) -> List<Text> {
 }
 
 fn Language.forbidden_names(self) -> List<List<Text>> {
-  (first, second) = @forbidden else return []
   names = @names()
-  [[names[Int(first) % names.size], names[Int(second) % names.size]]]
+  @forbidden.map(combination => combination.map(pick => names[Int(pick) % names.size]))
 }
 
 // The same language, declared to the package.
@@ -53,6 +71,8 @@ fn Shape.form(self) -> Form {
     :beside(x, y) => Form(spell(@text), @swallowed(), beside: [spell(x), spell(y)])
     :only_for(stem) => Form(spell(@text), @swallowed(), stems: [spell(stem)])
     :vowels(count) => Form(spell(@text), @swallowed(), vowel_count: count)
+    :several(neighbors, stems, count) =>
+      Form(spell(@text), @swallowed(), spell_all(neighbors), spell_all(stems), count)
   }
 }
 
@@ -74,7 +94,7 @@ fn declare(name: Str, steps: Steps) -> Affix {
 fn Language.grammar(self) -> Grammar {
   layers =
     List.filled_by(3, i => List.filled_by(@layers[i].size, j => declare("{i}{j}", @layers[i][j])))
-  Grammar(Sounds("ai", digraphs: ["ng"]), layers, @forbidden_names())
+  Grammar(Sounds("ai", spell_all(@digraphs)), layers, @forbidden_names())
 }
 
 // The model.
@@ -83,9 +103,13 @@ fn vowel_places(stem: Str) -> List<Int> {
   List.filled_by(stem.size, at => at).filter(at => "ai".has(stem[at]))
 }
 
-fn first_consonant(stem: Str) -> Text {
-  consonants: List<Text> = ["ng", "n", "g"]
-  consonants.first_where(consonant => stem.starts_with(consonant)) else ""
+fn first_consonant(stem: Str, digraphs: [Text]) -> Text {
+  consonants: List<Text> = digraphs + ["n", "g"]
+  for size in reverse 1..stem.size + 1 {
+    if consonants.has(stem[..size]) { return stem[..size] }
+  }
+
+  ""
 }
 
 fn Condition.holds(self, stem: Str, is_beside: fn(Str) -> Bool) -> Bool {
@@ -94,24 +118,30 @@ fn Condition.holds(self, stem: Str, is_beside: fn(Str) -> Bool) -> Bool {
     :beside(x, y) => is_beside(spell(x)) or is_beside(spell(y))
     :only_for(listed) => stem == spell(listed)
     :vowels(count) => vowel_places(stem).size == count
-  }
-}
-
-fn copied(part: Part, stem: Str) -> Text? {
-  vowels = vowel_places(stem)
-  match part {
-    :whole => stem
-    :first_consonant => if first_consonant(stem) == "" { none } else { first_consonant(stem) }
-    :consonant_and_vowel => "{first_consonant(stem)}{Char(stem[try vowels.first()])}"
-    :through_vowel(count) => stem[..(try vowels.get(count - 1)) + 1]
-    :closed_syllable => {
-      end = (try vowels.first()) + 1
-      stem[..end] + first_consonant(stem[end..])
+    :several(neighbors, stems, count) => {
+      if neighbors.size > 0 and neighbors.all(x => not is_beside(spell(x))) { return false }
+      if stems.size > 0 and not spell_all(stems).has(stem) { return false }
+      vowel_places(stem).size == (count else return true)
     }
   }
 }
 
-fn Step.result(self, stem: Str) -> Text? {
+fn copied(part: Part, stem: Str, digraphs: [Text]) -> Text? {
+  vowels = vowel_places(stem)
+  consonant = first_consonant(stem, digraphs)
+  match part {
+    :whole => stem
+    :first_consonant => if consonant == "" { none } else { consonant }
+    :consonant_and_vowel => "{consonant}{Char(stem[try vowels.first()])}"
+    :through_vowel(count) => stem[..(try vowels.get(count - 1)) + 1]
+    :closed_syllable => {
+      end = (try vowels.first()) + 1
+      stem[..end] + first_consonant(stem[end..], digraphs)
+    }
+  }
+}
+
+fn Step.result(self, stem: Str, digraphs: [Text]) -> Text? {
   match self {
     :front(shapes) => {
       for shape in shapes {
@@ -132,32 +162,32 @@ fn Step.result(self, stem: Str) -> Text? {
     :inside(text, place) => {
       at = match place {
         :before_first_vowel => try vowel_places(stem).first()
-        :after_first_consonant => first_consonant(stem).size
+        :after_first_consonant => first_consonant(stem, digraphs).size
       }
 
       "{stem[..at]}{spell(text)}{stem[at..]}"
     }
-    :double(part, joiner) => "{try copied(part, stem)}{spell(joiner)}{stem}"
-    :double_through(count) => "{try copied(:through_vowel(count), stem)}{stem}"
+    :double(part, joiner) => "{try copied(part, stem, digraphs)}{spell(joiner)}{stem}"
+    :double_through(count) => "{try copied(:through_vowel(count), stem, digraphs)}{stem}"
   }
 }
 
-fn result_of(steps: Steps, stem: Str) -> Text? {
+fn result_of(steps: Steps, stem: Str, digraphs: [Text]) -> Text? {
   var word = Text(stem)
-  for step in steps { word = try step.result(word) }
+  for step in steps { word = try step.result(word, digraphs) }
   word
 }
 
 // Returns each choice of at most one affix from each layer, with its word if the affixes fit.
 fn Language.paradigm(self, root: Str) -> List<(List<Text>, Text?)> {
+  digraphs = spell_all(@digraphs)
   var rows: List<(List<Text>, Text?)> = [([], Text(root))]
   for i, layer in @layers {
     inner = copy rows
     for j, steps in layer {
       for (names, stem) in inner {
-        rows.push(
-          (names + ["{i}{j}"], if stem is some(text) { result_of(steps, text) } else { none })
-        )
+        word = if stem is some(text) { result_of(steps, text, digraphs) } else { none }
+        rows.push((names + ["{i}{j}"], word))
       }
     }
   }
@@ -174,7 +204,7 @@ test "building and taking apart agree with the model" (language: Language, stran
   for root in roots.union(Set.of([spell(stranger)])) {
     for (names, fitted) in language.paradigm(root) {
       is_allowed = root != ""
-        and not language.forbidden_names().any(pair => names.has(pair[0]) and names.has(pair[1]))
+        and not language.forbidden_names().any(banned => Set.of(names).has_all(Set.of(banned)))
       built: Text? = grammar.build(root, names.reversed()) catch _ { none }
       expect built == if is_allowed { fitted } else { none }
 
@@ -191,4 +221,40 @@ test "building and taking apart agree with the model" (language: Language, stran
     if distinct.is_empty() { distinct.add(word) }
     expect grammar.roots_of(word, roots) == distinct.keys()
   }
+}
+
+// Returns every stem of one to four letters.
+fn short_stems() -> List<Text> {
+  var stems: List<Text> = [""], all = List<Text>()
+  for _ in 0..4 {
+    stems = stems.flat_map(stem => Letter.all.map(letter => "{stem}{letter.name}"))
+    all.extend(stems)
+  }
+
+  all
+}
+
+// A few roots seldom meet a narrow form or a long digraph, so this tries them all.
+fn check_on_short_stems(step: Step, digraphs: [Text]) {
+  grammar = Grammar(Sounds("ai", digraphs), [[declare("affix", [step])]])
+  for stem in short_stems() {
+    built: Text? = grammar.build(stem, ["affix"]) catch _ { none }
+    expect built == step.result(stem, digraphs)
+  }
+}
+
+test "a form with several conditions agrees with the model on every short stem" (
+  text: Letters,
+  replaces: Letters,
+  neighbors: Neighbors,
+  stems: Stems,
+  count: Count?,
+) {
+  shape = Shape { text, replaces, condition: :several(neighbors, stems, count) }
+  check_on_short_stems(:front([shape]), [])
+  check_on_short_stems(:back([shape]), [])
+}
+
+test "a change agrees with the model on every short stem" (step: Step, digraphs: Digraphs) {
+  check_on_short_stems(step, spell_all(digraphs))
 }
