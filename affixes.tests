@@ -56,6 +56,19 @@ test "a forbidden combination has to name affixes that exist" {
   expect Grammar(latin(), layers(), forbidden: [[]]) fails :empty_combination
 }
 
+test "every forbidden combination is checked, and every name in it" {
+  good: List<List<Text>> = [["ke-an", "-kan"], ["ber-", "-i"]]
+  expect Grammar(latin(), layers(), forbidden: good + [[]]) fails :empty_combination
+  expect Grammar(latin(), layers(), forbidden: good + [["di-", "-i", "-an"]]) fails :unknown_affix(
+    "-an"
+  )
+}
+
+test "a grammar may have no affixes, or a layer with none" {
+  expect Grammar(Sounds(""), []).roots_of("baik", roots("baik")) == ["baik"]
+  expect Grammar(latin(), [[], [Affix("di-").prefix("di")], []]).build("beli", ["di-"]) == "dibeli"
+}
+
 fn roots(words: Str) -> Set<Text> { Set.of(words.words().map(word => Text(word))) }
 
 test "both halves of a paired affix are removed together" {
@@ -92,6 +105,17 @@ test "a root that fits in two ways has two analyses, in order of their names, an
   expect twins.analyze("dijalan", roots("jalan")).map(each => each.affixes)
     == [["locative"], ["passive"]]
   expect twins.roots_of("dijalan", roots("jalan")) == ["jalan"]
+}
+
+test "roots and names are ordered by their code points" {
+  // UTF-16 would put the last two the other way round.
+  letters: List<Text> = ["Z", "a", "z", "é", "ﬁ", "𐐨"]
+  forms =
+    letters.reversed().map(letter => Affix(letter).prefix_forms([Form("m", replaces: letter)]))
+  expect Grammar(latin(), [forms]).roots_of("m", Set.of(letters.reversed())) == letters
+
+  twins = Grammar(latin(), [letters.reversed().map(name => Affix(name).prefix("di"))])
+  expect twins.analyze("dibeli", roots("beli")).flat_map(analysis => analysis.affixes) == letters
 }
 
 test "an unknown word stays whole" {
@@ -139,7 +163,9 @@ test "two forms that restore the same stem give one analysis" {
 }
 
 test "a digraph can't have a vowel in it" {
-  expect Grammar(Sounds("aeiou", digraphs: ["ng", "qu"]), layers()) fails :vowel_in_digraph("qu")
+  bad: Text = each("qu", "uh", "qui", "eau")
+  sounds = Sounds("aeiou", digraphs: ["ng", "ny", "sy", bad])
+  expect Grammar(sounds, layers()) fails :vowel_in_digraph(bad)
 }
 
 test "an infix goes into what earlier layers made, and is removed only from its own place" {
@@ -155,4 +181,23 @@ test "an infix in a later layer goes into the repeated part" {
   expect repeating.analyze("sumusulat", roots("sulat"))
     == [Analysis { root: "sulat", affixes: ["CV-", "-um-"] }]
   expect repeating.analyze("susumulat", roots("sulat")) == []
+}
+
+fn grammar_message(error: GrammarError) -> Text { "{error}" }
+
+test grammar_message {
+  :duplicate_name("di-")  => "two affixes are named di-"
+  :unknown_affix("-an")   => "a forbidden combination has -an, but no affix is named that"
+  :empty_combination      => "a forbidden combination is empty, which would forbid every word"
+  :vowel_in_digraph("qu") => "qu can't be a consonant, since it has a vowel"
+}
+
+fn build_message(error: BuildError) -> Text { "{error}" }
+
+test build_message {
+  :empty_root                => "the root is empty"
+  :unknown_affix("ke-")      => "no affix is named ke-"
+  :same_layer("-kan", "-i")  => "-kan and -i are in the same layer"
+  :forbidden(["ber-", "-i"]) => "the combination of ber- and -i is forbidden"
+  :does_not_fit("meN-")      => "meN- doesn't fit the stem that it's added to"
 }
