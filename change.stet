@@ -1,7 +1,7 @@
 // The single operations that affixes are made of. They work on letters and not on bytes, so none
 // can cut a character in two.
 
-import ./form { Edge, Form }
+import ./form { Edge, Form, with_first_form }
 import ./infix { Infix }
 import ./repetition { Repetition }
 import ./sounds { Sounds }
@@ -10,6 +10,8 @@ internal type Change = attach(Edge, List<Form>) | insert(Infix) | repeat(Repetit
 
 // Returns what a stem becomes, or none if the change doesn't fit it.
 internal fn Change.apply(self, stem: [Char], sounds: Sounds) -> List<Char>? {
+  claim if self is :attach(edge, forms) { result == with_first_form(forms, edge, stem, sounds) }
+
   match self {
     :attach(edge, forms) => {
       form = try forms.first_where(each => each.fits(edge, stem, sounds))

@@ -26,6 +26,12 @@ pub fn Form.new(
   stems: [Text] = [],
   vowel_count: Size? = none,
 ) -> Form {
+  // The text and every condition are kept as they were declared.
+  claim result.text == text.char_list() and result.replaces == replaces.char_list()
+  claim result.beside == beside.map(each => each.char_list())
+  claim result.stems == stems.map(each => each.char_list())
+  claim result.vowel_count == vowel_count
+
   Form {
     text: text.char_list(),
     replaces: replaces.char_list(),
@@ -36,6 +42,8 @@ pub fn Form.new(
 }
 
 internal fn Form.fits(self, edge: Edge, stem: [Char], sounds: Sounds) -> Bool {
+  claim result == @suits(edge, stem, sounds)
+
   edge.strip(stem, @replaces) is some(rest)
     and (@beside.is_empty() or @beside.any(letters => edge.strip(rest, letters) is not none))
     and (@stems.is_empty() or @stems.any(each => each == stem))
@@ -44,6 +52,8 @@ internal fn Form.fits(self, edge: Edge, stem: [Char], sounds: Sounds) -> Bool {
 
 // Swallows the letters that the form replaces, and adds its text.
 internal fn Form.attach(self, edge: Edge, stem: [Char]) -> List<Char>? {
+  claim if edge.has(stem, @replaces) { result == @added_to(edge, stem) }
+
   edge.join(try edge.strip(stem, @replaces), @text)
 }
 
@@ -66,4 +76,45 @@ fn Edge.join(self, rest: [Char], letters: [Char]) -> List<Char> {
     :start => letters + rest
     :end => rest + letters
   }
+}
+
+// The claims are written in terms of these definitions.
+
+// What the first form that suits the stem makes of it, if any does.
+internal spec fn with_first_form(
+  forms: [Form],
+  edge: Edge,
+  stem: [Char],
+  sounds: Sounds,
+) -> [Char]? {
+  at = try forms.find_where(form => form.suits(edge, stem, sounds))
+  forms[at].added_to(edge, stem)
+}
+
+// Whether the stem meets every condition that the form was given.
+internal spec fn Form.suits(self, edge: Edge, stem: [Char], sounds: Sounds) -> Bool {
+  rest = edge.without(stem, @replaces.size)
+  is_beside = any letters in @beside { edge.has(rest, letters) }
+  is_listed = any listed in @stems { listed == stem }
+
+  edge.has(stem, @replaces)
+    and (if @beside.size > 0 { is_beside })
+    and (if @stems.size > 0 { is_listed })
+    and (if @vowel_count is some(count) { sounds.vowels_in(stem).size == count })
+}
+
+// The stem with the form's text in place of the letters that it replaces.
+internal spec fn Form.added_to(self, edge: Edge, stem: [Char]) -> [Char] {
+  rest = edge.without(stem, @replaces.size)
+  if edge is :start { @text + rest } else { rest + @text }
+}
+
+spec fn Edge.has(self, word: [Char], letters: [Char]) -> Bool {
+  if letters.size > word.size { return false }
+  letters == if self is :start { word[..letters.size] } else { word[word.size - letters.size..] }
+}
+
+spec fn Edge.without(self, word: [Char], count: Size) -> [Char] {
+  if count > word.size { return [] }
+  if self is :start { word[count..] } else { word[..word.size - count] }
 }

@@ -6,15 +6,23 @@ pub type Sounds { vowels: List<Char>, digraphs: List<List<Char>> }
 // Each character of `vowels` is one vowel, as in `Sounds("aeiou")`. `digraphs` are the
 // consonants that are spelled with several characters, such as "ng".
 pub fn Sounds.new(vowels: Str, digraphs: [Text] = []) -> Sounds {
+  // Every vowel and digraph is kept as it was declared.
+  claim result.vowels == vowels.char_list()
+  claim result.digraphs == digraphs.map(each => each.char_list())
+
   Sounds { vowels: vowels.char_list(), digraphs: digraphs.map(each => each.char_list()) }
 }
 
 // Returns a digraph that has a vowel in it, if there is one.
 internal fn Sounds.digraph_with_vowel(self) -> Text? {
+  claim (result is none) == @has_no_vowel_in_digraph()
+
   Text.from_chars(try @digraphs.first_where(digraph => @vowel_count(digraph) > 0))
 }
 
 internal fn Sounds.vowel_count(self, letters: [Char]) -> Int {
+  claim result == @vowels_in(letters).size
+
   letters.count(letter => @vowels.has(letter))
 }
 
@@ -26,6 +34,7 @@ internal fn Sounds.onset_size(self, letters: [Char]) -> Size {
 // Returns how many letters spell the first consonant, or 0 if `letters` doesn't start with one.
 internal fn Sounds.consonant_size(self, letters: [Char]) -> Size {
   claim result <= letters.size
+  claim letters[..result] == @first_consonant(letters)
   claim result <= 1 or any digraph in @digraphs { result == digraph.size }
 
   if letters.is_empty() or @vowels.has(letters[0]) { return 0 }
@@ -67,6 +76,35 @@ internal fn Sounds.through_vowel(self, letters: [Char], count: Int) -> Size? {
   }
 
   none
+}
+
+// The claims are written in terms of these definitions.
+
+internal spec fn Sounds.vowels_in(self, letters: [Char]) -> [Char] {
+  letters.filter(letter => @vowels.has(letter))
+}
+
+internal spec fn Sounds.has_no_vowel_in_digraph(self) -> Bool {
+  every digraph in @digraphs {
+    every letter in digraph { not @vowels.has(letter) }
+  }
+}
+
+// Whether the letters spell exactly one consonant.
+spec fn Sounds.is_consonant(self, letters: [Char]) -> Bool {
+  letters.size > 0
+    and not @vowels.has(letters[0])
+    and (letters.size == 1 or any digraph in @digraphs { digraph == letters })
+}
+
+// The longest beginning that spells one consonant, which is empty if there's none.
+internal spec fn Sounds.first_consonant(self, letters: [Char]) -> [Char] {
+  claim result.size <= letters.size and result == letters[..result.size]
+  claim result.is_empty() or @is_consonant(result)
+  claim every size in result.size + 1..=letters.size { not @is_consonant(letters[..size]) }
+
+  if letters.is_empty() or @is_consonant(letters) { return letters }
+  @first_consonant(letters[..letters.size - 1])
 }
 
 // Whether the first `size` letters end with the `count`th vowel.
