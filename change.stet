@@ -10,7 +10,7 @@ internal type Change = attach(Edge, List<Form>) | insert(Infix) | repeat(Repetit
 
 // Returns what a stem becomes, or none if the change doesn't fit it.
 internal fn Change.apply(self, stem: [Char], sounds: Sounds) -> List<Char>? {
-  claim if self is :attach(edge, forms) { result == with_first_form(forms, edge, stem, sounds) }
+  claim result == @word_from(stem, sounds)
 
   match self {
     :attach(edge, forms) => {
@@ -45,5 +45,15 @@ fn Change.guesses(self, word: [Char], sounds: Sounds) -> List<List<Char>> {
     :attach(edge, forms) => forms.filter_map(form => form.detach(edge, word))
     :insert(infix) => infix.guesses(word, sounds)
     :repeat(repetition) => repetition.guesses(word, sounds)
+  }
+}
+
+// What the change means. It's written without any of the code that makes the change, so that a slip
+// in that code can't change the meaning too.
+internal spec fn Change.word_from(self, stem: [Char], sounds: Sounds) -> [Char]? {
+  match self {
+    :attach(edge, forms) => with_first_form(forms, edge, stem, sounds)
+    :insert(infix) => infix.word_from(stem, sounds)
+    :repeat(repetition) => repetition.word_from(stem, sounds)
   }
 }

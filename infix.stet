@@ -10,6 +10,13 @@ internal data Infix { text: List<Char>, place: Place }
 
 // Returns none if the infix goes before a vowel, and the stem has none.
 internal fn Infix.insert(self, stem: [Char], sounds: Sounds) -> List<Char>? {
+  claim result == @word_from(stem, sounds)
+
+  // No letter of the stem is lost or moved, and the infix stays in one piece.
+  claim if result is some(word) {
+    any at in 0..=stem.size { word == stem[..at] + @text + stem[at..] }
+  }
+
   at = try @place_in(stem, sounds)
   stem[..at] + @text + stem[at..]
 }
@@ -53,4 +60,18 @@ fn Infix.places_in(self, word: [Char], sounds: Sounds) -> List<Int> {
 fn Infix.remove_at(self, word: [Char], at: Int) -> List<Char>? {
   before = try word.slice(0, at)
   before + try word[at..].strip_prefix(@text)
+}
+
+// What the infix makes of a stem, for claims to use.
+internal spec fn Infix.word_from(self, stem: [Char], sounds: Sounds) -> [Char]? {
+  match @place {
+    :before_first_vowel => {
+      at = (try sounds.up_to_vowel(stem, 1)).size - 1
+      stem[..at] + @text + stem[at..]
+    }
+    :after_first_consonant => {
+      consonant = sounds.first_consonant(stem)
+      consonant + @text + stem[consonant.size..]
+    }
+  }
 }

@@ -14,6 +14,15 @@ pub type Part =
 internal data Repetition { part: Part, joiner: List<Char> }
 
 internal fn Repetition.repeat(self, stem: [Char], sounds: Sounds) -> List<Char>? {
+  claim result == @word_from(stem, sounds)
+
+  // The stem is left whole, and the copy has no letter that the stem lacks.
+  claim if result is some(word) {
+    word.size >= stem.size + @joiner.size
+      and word[word.size - stem.size..] == stem
+      and every letter in word[..word.size - stem.size - @joiner.size] { stem.has(letter) }
+  }
+
   (try @part.copy_of(stem, sounds)) + @joiner + stem
 }
 
@@ -27,6 +36,8 @@ internal fn Repetition.guesses(self, word: [Char], sounds: Sounds) -> List<List<
 }
 
 fn Part.copy_of(self, stem: [Char], sounds: Sounds) -> List<Char>? {
+  claim result == @letters_in(stem, sounds)
+
   match self {
     :whole => stem
     :first_consonant => {
@@ -48,7 +59,7 @@ fn Part.copy_of(self, stem: [Char], sounds: Sounds) -> List<Char>? {
 // There are only a few sizes to try, however long the word is.
 fn Repetition.copy_sizes(self, word: [Char], sounds: Sounds) -> List<Int> {
   claim every stem: List<Char> {
-    if @part.copy_of(stem, sounds) is some(copied) and word == copied + @joiner + stem {
+    if @part.letters_in(stem, sounds) is some(copied) and word == copied + @joiner + stem {
       result.has(copied.size)
     }
   }
@@ -65,4 +76,25 @@ fn Repetition.copy_sizes(self, word: [Char], sounds: Sounds) -> List<Int> {
 fn Repetition.stem_after(self, word: [Char], copy_size: Int) -> List<Char>? {
   rest = try word.slice(copy_size, word.size)
   try rest.strip_prefix(@joiner)
+}
+
+// The claims are written in terms of these definitions.
+
+internal spec fn Repetition.word_from(self, stem: [Char], sounds: Sounds) -> [Char]? {
+  (try @part.letters_in(stem, sounds)) + @joiner + stem
+}
+
+// The letters that make up this part of a stem, if it has one.
+spec fn Part.letters_in(self, stem: [Char], sounds: Sounds) -> [Char]? {
+  consonant = sounds.first_consonant(stem)
+  match self {
+    :whole => stem
+    :first_consonant => if consonant.is_empty() { none } else { consonant }
+    :consonant_and_vowel => consonant + [try (try sounds.up_to_vowel(stem, 1)).last()]
+    :through_vowel(count) => sounds.up_to_vowel(stem, count)
+    :closed_syllable => {
+      open = try sounds.up_to_vowel(stem, 1)
+      open + sounds.first_consonant(stem[open.size..])
+    }
+  }
 }

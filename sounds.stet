@@ -28,6 +28,12 @@ internal fn Sounds.vowel_count(self, letters: [Char]) -> Int {
 
 // Returns how many letters come before the first vowel, which is all of them if there's none.
 internal fn Sounds.onset_size(self, letters: [Char]) -> Size {
+  claim if @up_to_vowel(letters, 1) is some(start) {
+    result == start.size - 1
+  } else {
+    result == letters.size
+  }
+
   letters.find_where(letter => @vowels.has(letter)) else letters.size
 }
 
@@ -63,6 +69,7 @@ internal fn Sounds.with_consonant(self, size: Size) -> List<Int> {
 // Returns how many letters it takes to reach the end of the `count`th vowel, if there are that
 // many.
 internal fn Sounds.through_vowel(self, letters: [Char], count: Int) -> Size? {
+  claim result == @up_to_vowel(letters, count)?.size
   claim if result is some(size) { @ends_vowel(letters, count, size) }
   claim every size in 0..=letters.size {
     if @ends_vowel(letters, count, size) { result == size }
@@ -105,6 +112,21 @@ internal spec fn Sounds.first_consonant(self, letters: [Char]) -> [Char] {
 
   if letters.is_empty() or @is_consonant(letters) { return letters }
   @first_consonant(letters[..letters.size - 1])
+}
+
+// The beginning that ends with the `count`th vowel, if there are that many.
+internal spec fn Sounds.up_to_vowel(self, letters: [Char], count: Int) -> [Char]? {
+  claim if result is some(start) {
+    @ends_vowel(letters, count, start.size) and start == letters[..start.size]
+  }
+
+  claim if result is none {
+    every size in 0..=letters.size { not @ends_vowel(letters, count, size) }
+  }
+
+  if letters.is_empty() { return none }
+  if @ends_vowel(letters, count, letters.size) { return letters }
+  @up_to_vowel(letters[..letters.size - 1], count)
 }
 
 // Whether the first `size` letters end with the `count`th vowel.
