@@ -11,31 +11,59 @@ import ./sounds { Sounds }
 pub type Affix { pub readonly name: Text, changes: List<Change> }
 
 // The name is only a label, for `build`, analyses and forbidden combinations to use.
-pub fn Affix.new(name: Str) -> Affix { Affix { name, changes: [] } }
+pub fn Affix.new(name: Str) -> Affix {
+  claim result.name == name and result.changes.is_empty()
+
+  Affix { name, changes: [] }
+}
 
 // Puts `text` before the stem.
-pub fn Affix.prefix(take self, text: Str) -> Affix { @prefix_forms([Form(text)]) }
+pub fn Affix.prefix(take self, text: Str) -> Affix {
+  claim result.change_since(old self) is some(change) and every stem: List<Char> {
+    every sounds: Sounds { change.word_from(stem, sounds) == text.char_list() + stem }
+  }
+
+  @prefix_forms([Form(text)])
+}
 
 // Puts the first of `forms` that fits before the stem. If none does, the affix doesn't fit.
 pub fn Affix.prefix_forms(take self, take forms: List<Form>) -> Affix {
+  claim result.change_since(old self) == :attach(:start, old forms)
+
   @then(:attach(:start, forms))
 }
 
 // Puts `text` after the stem.
-pub fn Affix.suffix(take self, text: Str) -> Affix { @suffix_forms([Form(text)]) }
+pub fn Affix.suffix(take self, text: Str) -> Affix {
+  claim result.change_since(old self) is some(change) and every stem: List<Char> {
+    every sounds: Sounds { change.word_from(stem, sounds) == stem + text.char_list() }
+  }
+
+  @suffix_forms([Form(text)])
+}
 
 // Puts the first of `forms` that fits after the stem. If none does, the affix doesn't fit.
 pub fn Affix.suffix_forms(take self, take forms: List<Form>) -> Affix {
+  claim result.change_since(old self) == :attach(:end, old forms)
+
   @then(:attach(:end, forms))
 }
 
 // Puts `text` inside the stem. If it goes before the first vowel, the stem has to have one.
 pub fn Affix.infix(take self, text: Str, place: Place = :before_first_vowel) -> Affix {
+  claim result.change_since(old self) is some(:insert(added))
+    and added.text == text.char_list()
+    and added.place == place
+
   @then(:insert(Infix { text: text.char_list(), place }))
 }
 
 // Puts a copy of part of the stem in front of it, with `joiner` between the two.
 pub fn Affix.repeat(take self, part: Part, joiner: Str = "") -> Affix {
+  claim result.change_since(old self) is some(:repeat(added))
+    and added.part == part
+    and added.joiner == joiner.char_list()
+
   @then(:repeat(Repetition { part, joiner: joiner.char_list() }))
 }
 
@@ -76,6 +104,16 @@ internal fn Affix.undo(self, word: [Char], sounds: Sounds) -> List<List<Char>> {
   }
 
   stems
+}
+
+// The last change, if this is `earlier` with just that change added.
+spec fn Affix.change_since(self, earlier: Affix) -> Change? {
+  added = try @changes.last()
+  if @name == earlier.name and identical(@changes, earlier.changes + [added]) {
+    added
+  } else {
+    none
+  }
 }
 
 internal spec fn Affix.word_from(self, stem: [Char], sounds: Sounds) -> [Char]? {
