@@ -5,7 +5,7 @@ pub module
 
 must not panic
 
-part search, proofs/search_steps
+part search, proofs/grammar_steps, proofs/search_steps
 
 import ./affix
 import ./form
@@ -69,8 +69,31 @@ pub fn Grammar.new(
   layers: [List<Affix>],
   forbidden: [List<Text>] = [],
 ) -> Grammar fails GrammarError {
-  // The grammar has just the affixes that were declared, each in its layer, and forbids what it was
-  // told to.
+  spec names = names_in(layers)
+
+  // A valid grammar is always accepted, and no other is.
+  claim succeeds
+    == ((old sounds).has_no_vowel_in_digraph()
+      and (every name in names { names.count_of(name) == 1 })
+      and every combination in forbidden {
+        combination.size > 0 and every name in combination { names.has(name) }
+      })
+
+  // A refusal names a fault that's really there.
+  claim if fails :duplicate_name(name) { names.count_of(name) > 1 }
+  claim if fails :unknown_affix(name) {
+    not names.has(name) and any combination in forbidden { combination.has(name) }
+  }
+
+  claim if fails :empty_combination {
+    any combination in forbidden { combination.is_empty() }
+  }
+
+  claim if fails :vowel_in_digraph(_) { not (old sounds).has_no_vowel_in_digraph() }
+
+  // The grammar has its sounds and just the affixes that were declared, each in its layer, and
+  // forbids what it was told to.
+  claim if succeeds { identical(result.sounds, old sounds) }
   claim if succeeds {
     result.forbidden == forbidden and every entry in result.entries { is_declared(entry, layers) }
   }
@@ -87,9 +110,12 @@ pub fn Grammar.new(
   var entries = List<Entry>()
   for layer, affixes in layers {
     invariant is_well_formed(entries) and every entry in entries { entry.layer < layer }
+    invariant entries.map(entry => entry.affix.name) == names_in(layers[..layer])
 
     for at, each in affixes {
       invariant is_well_formed(entries) and every entry in entries { entry.layer <= layer }
+      invariant entries.map(entry => entry.affix.name)
+        == names_in(layers[..layer]) + affixes[..at].map(other => other.name)
       invariant every entry in entries { is_declared(entry, layers) }
       invariant every done in 0..layer {
         every other in layers[done] { has_entry(entries, other, done) }
@@ -97,6 +123,7 @@ pub fn Grammar.new(
 
       invariant every other in affixes[..at] { has_entry(entries, other, layer) }
 
+      proof name_is_counted(layers, layer, at)
       if position_of(entries, each.name) is not none { fail :duplicate_name(each.name) }
       entries.push(Entry { affix: each, layer })
     }
@@ -205,6 +232,10 @@ spec fn is_well_formed(entries: [Entry]) -> Bool {
       entries[i].layer <= entries[j].layer and entries[i].affix.name != entries[j].affix.name
     }
   }
+}
+
+spec fn names_in(layers: [List<Affix>]) -> [Text] {
+  layers.flat_map(affixes => affixes.map(each => each.name))
 }
 
 spec fn is_declared(entry: Entry, layers: [List<Affix>]) -> Bool {
