@@ -153,7 +153,7 @@ pub fn Grammar.build(self, root: Str, affixes: [Text]) -> Text fails BuildError 
       and spells(letters, result)
   }
 
-  // Affixes that may go together, and that fit, are never refused.
+  // Affixes that may go together, and that fit, are never refused, in whatever order they're named.
   claim every text: Text {
     if @makes(root, affixes, text) { succeeds and result == text }
   }
@@ -185,7 +185,9 @@ fn Grammar.choose(self, names: [Text]) -> List<Int> fails BuildError {
   }
 
   claim every positions: List<Int> {
-    if @is_in_order(positions) and @names_at(positions) == names and not @is_forbidden(names) {
+    if @is_in_order(positions)
+        and is_permutation(@names_at(positions), names)
+        and not @is_forbidden(names) {
       succeeds and result == positions
     }
   }
@@ -200,7 +202,16 @@ fn Grammar.choose(self, names: [Text]) -> List<Int> fails BuildError {
     chosen.push(position_of(@entries, name) else fail :unknown_affix(name))
   }
 
+  spec as_named = chosen
+  prove @names_at(as_named) == names
   chosen.sort()
+  prove every positions: List<Int> {
+    if @is_in_order(positions) and is_permutation(@names_at(positions), names) {
+      chosen == positions
+    }
+  } by {
+    sorting_finds_the_order(self, positions, as_named, chosen)
+  }
 
   for i in 1..chosen.size {
     inner = @entries[chosen[i - 1]]
@@ -275,12 +286,12 @@ spec fn spells(letters: [Char], text: Str) -> Bool {
   utf8_chars(text) == letters.map(letter => Int(u32(letter)))
 }
 
-// Whether the affixes may go together, are named from the root outward, and make `word` of `root`.
+// Whether the affixes may go together, and make `word` of `root` when they're added in layer order.
 spec fn Grammar.makes(self, root: Str, names: [Text], word: Str) -> Bool {
   root != "" and not @is_forbidden(names) and any candidate: Candidate {
     spells(candidate.stem, root)
       and @is_in_order(candidate.removed)
-      and @names_at(candidate.removed) == names
+      and is_permutation(@names_at(candidate.removed), names)
       and @derive(candidate.removed, candidate.stem) is some(letters)
       and spells(letters, word)
   }

@@ -15,3 +15,38 @@ proof fn name_is_counted(layers: [List<Affix>], layer: Int, at: Int) {
   prove names_in(layers) == names_in(layers[..layer]) + here + names_in(layers[layer + 1..])
   prove here == layers[layer][..at].map(each => each.name) + [name] + here[at + 1..]
 }
+
+// If the named affixes can be put in layer order, sorting their positions is what does it.
+proof fn sorting_finds_the_order(
+  grammar: Grammar,
+  positions: [Int],
+  as_named: [Int],
+  sorted: [Int],
+) {
+  require grammar.is_in_order(positions)
+  require every position in as_named { 0 <= position < grammar.entries.size }
+  require is_permutation(grammar.names_at(positions), grammar.names_at(as_named))
+  require is_permutation(sorted, as_named), every i in 1..sorted.size { sorted[i - 1] <= sorted[i] }
+  claim sorted == positions
+
+  prove grammar.names_at(positions).map(name => grammar.position_named(name)) == positions
+  prove grammar.names_at(as_named).map(name => grammar.position_named(name)) == as_named
+
+  permutation_map(
+    grammar.names_at(positions),
+    grammar.names_at(as_named),
+    name => grammar.position_named(name),
+  )
+  prove is_permutation(positions, as_named)
+  prove is_permutation(sorted, positions)
+  prove every i in 1..positions.size { positions[i - 1] < positions[i] }
+  permutation_sorted(sorted, positions, (a, b) => a < b)
+}
+
+spec fn Grammar.position_named(self, name: Text) -> Int {
+  claim every position, entry in @entries {
+    if entry.affix.name == name { result == position }
+  }
+
+  @entries.find_where(entry => entry.affix.name == name) else -1
+}
