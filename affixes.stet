@@ -158,6 +158,16 @@ pub fn Grammar.build(self, root: Str, affixes: [Text]) -> Text fails BuildError 
     if @makes(root, affixes, text) { succeeds and result == text }
   }
 
+  // A refusal names a fault that's really there.
+  claim if fails error {
+    match error {
+      :empty_root => root == ""
+      :does_not_fit(name) =>
+        @choose(affixes) returns chosen and @is_misfit(name, chosen, root.char_list())
+      else => @is_bad_choice(error, affixes)
+    }
+  }
+
   if root.is_empty() { fail :empty_root }
 
   chosen = @choose(affixes)
@@ -170,6 +180,9 @@ pub fn Grammar.build(self, root: Str, affixes: [Text]) -> Text fails BuildError 
 
   for at, position in chosen {
     invariant @derive(chosen[at..], word) == @derive(chosen, root.char_list())
+    invariant every name: Text {
+      @is_misfit(name, chosen[at..], word) == @is_misfit(name, chosen, root.char_list())
+    }
 
     next = @entries[position].affix
     word = next.apply(word, @sounds) else fail :does_not_fit(next.name)
@@ -191,6 +204,8 @@ fn Grammar.choose(self, names: [Text]) -> List<Int> fails BuildError {
       succeeds and result == positions
     }
   }
+
+  claim if fails error { @is_bad_choice(error, names) }
 
   var chosen = List<Int>()
   for at, name in names {
@@ -226,6 +241,9 @@ fn Grammar.choose(self, names: [Text]) -> List<Int> fails BuildError {
 // Returns a forbidden combination whose affixes are all among `names`, if there is one.
 fn Grammar.forbidden_among(self, names: [Text]) -> read List<Text>? {
   claim (result is not none) == @is_forbidden(names)
+  claim if result is some(found) {
+    @forbidden.has(found) and every name in found { names.has(name) }
+  }
 
   @forbidden.first_where(combination => combination.all(name => names.has(name)))
 }
@@ -269,6 +287,33 @@ spec fn Grammar.is_forbidden(self, names: [Text]) -> Bool {
   any combination in @forbidden {
     every name in combination { names.has(name) }
   }
+}
+
+// Whether the error truly says why these affixes can't go together.
+spec fn Grammar.is_bad_choice(self, error: BuildError, names: [Text]) -> Bool {
+  match error {
+    :unknown_affix(name) => names.has(name) and @layer_of(name) is none
+    :same_layer(first, second) => names.has(first)
+      and names.has(second)
+      and (if first == second { names.count_of(first) > 1 })
+      and @layer_of(first) is some(layer)
+      and @layer_of(second) == layer
+    :forbidden(combination) => @forbidden.has(combination)
+      and every name in combination { names.has(name) }
+    :empty_root | :does_not_fit(_) => false
+  }
+}
+
+// Whether the named affix doesn't fit what the affixes before it made of the stem.
+spec fn Grammar.is_misfit(self, name: Text, positions: [Int], stem: [Char]) -> Bool {
+  first = positions.first() else return false
+  entry = @entries.get(first) else return false
+  word = entry.affix.word_from(stem, @sounds) else return entry.affix.name == name
+  @is_misfit(name, positions[1..], word)
+}
+
+spec fn Grammar.layer_of(self, name: Text) -> Int? {
+  @entries[try @entries.find_where(entry => entry.affix.name == name)].layer
 }
 
 spec fn Grammar.names_at(self, positions: [Int]) -> [Text] {
