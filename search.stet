@@ -80,9 +80,45 @@ pub fn Grammar.roots_of(self, word: Str, roots: Set<Text>) -> List<Text> {
     }
   }
 
+  // The roots that need the fewest affixes come first, ties go by spelling, and none is repeated.
+  claim is_ranked(result, analyses)
+
   var found = List<Text>()
-  for analysis in take @analyze(word, roots) { found.push_unique(analysis.root) }
+  for at, analysis in take @analyze(word, roots) {
+    invariant every earlier in analyses[..at] { found.has(earlier.root) }
+    invariant every root in found {
+      any earlier in analyses[..at] { earlier.root == root }
+    }
+
+    invariant is_ranked(found, analyses)
+
+    proof new_root_ranks_last(found, analyses, at)
+    found.push_unique(analysis.root)
+  }
+
   if found.is_empty() { [word] } else { found }
+}
+
+// Whether each root needs fewer affixes than any later one, or as many and is spelled before it.
+spec fn is_ranked(roots: [Text], analyses: [Analysis]) -> Bool {
+  every j in 0..roots.size {
+    every i in 0..j {
+      (fewest_affixes(roots[i], analyses), roots[i])
+        < (fewest_affixes(roots[j], analyses), roots[j])
+    }
+  }
+}
+
+spec fn fewest_affixes(root: Text, analyses: [Analysis]) -> Int {
+  claim every analysis in analyses {
+    if analysis.root == root { result <= analysis.affixes.size }
+  }
+
+  claim if any analysis in analyses { analysis.root == root } {
+    any analysis in analyses { analysis.root == root and analysis.affixes.size == result }
+  }
+
+  analyses.filter(each => each.root == root).map(each => each.affixes.size).min() else 0
 }
 
 // Sorts the analyses, and drops any that are listed twice.

@@ -126,3 +126,30 @@ proof fn built_word_has_candidate(
     prove grammar.leads_to(candidate, letters)
   }
 }
+
+// A root that no earlier analysis has goes after all of the roots that they do have.
+proof fn new_root_ranks_last(found: [Text], analyses: [Analysis], at: Int) {
+  require 0 <= at < analyses.size
+  require every i in 1..analyses.size { comes_before(analyses[i - 1], analyses[i]) }
+  require every earlier in analyses[..at] { found.has(earlier.root) }
+  require every root in found {
+    any earlier in analyses[..at] { earlier.root == root }
+  }
+
+  require is_ranked(found, analyses)
+  claim found.has(analyses[at].root) or is_ranked(found + [analyses[at].root], analyses)
+
+  next = analyses[at]
+  prove every j in 0..analyses.size {
+    every i in 0..j {
+      (analyses[i].affixes.size, analyses[i].root) <= (analyses[j].affixes.size, analyses[j].root)
+    }
+  }
+
+  if not found.has(next.root) {
+    prove fewest_affixes(next.root, analyses) == next.affixes.size
+    prove every root in found {
+      (fewest_affixes(root, analyses), root) < (next.affixes.size, next.root)
+    }
+  }
+}
