@@ -5,7 +5,7 @@ pub module
 
 must not panic
 
-part search, proofs/grammar_steps, proofs/search_steps
+part laws, search, proofs/grammar_steps, proofs/search_steps
 
 import ./affix
 import ./form
@@ -22,6 +22,7 @@ pub type Sounds = sounds.Sounds
 // A language's affixes, the order in which they may be added, and those that can't go together.
 pub type Grammar { sounds: Sounds, entries: List<Entry>, forbidden: List<List<Text>> }
   claim is_well_formed(@entries)
+  claim every combination in @forbidden { not combination.is_empty() }
 
 // Layers are numbered from the root outward.
 type Entry { affix: Affix, layer: Int }

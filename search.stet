@@ -34,6 +34,11 @@ pub fn Grammar.analyze(self, word: Str, roots: Set<Text>) -> List<Analysis> {
     }
   }
 
+  // The roots only decide which of the word's possible analyses are kept.
+  claim every analysis: Analysis {
+    result.has(analysis) == (roots.has(analysis.root) and @is_possible(analysis, word.char_list()))
+  }
+
   // The order is fixed, and no analysis is repeated.
   claim every i in 1..result.size { comes_before(result[i - 1], result[i]) }
 
@@ -70,6 +75,7 @@ pub fn Grammar.analyze(self, word: Str, roots: Set<Text>) -> List<Analysis> {
 // in that order and once each. An unknown word is returned whole.
 pub fn Grammar.roots_of(self, word: Str, roots: Set<Text>) -> List<Text> {
   spec analyses = @analyze(word, roots)
+  claim @analyze(word, roots) returns _
 
   // An unknown word stays whole, and a known one gives just the roots that fit.
   claim if analyses.is_empty() {
@@ -97,6 +103,15 @@ pub fn Grammar.roots_of(self, word: Str, roots: Set<Text>) -> List<Text> {
   }
 
   if found.is_empty() { [word] } else { found }
+}
+
+// Whether the analysis makes the word, with affixes that may go together and are in layer order.
+spec fn Grammar.is_possible(self, analysis: Analysis, word: [Char]) -> Bool {
+  opaque
+
+  any candidate: Candidate {
+    @leads_to(candidate, word) and @is_analysis_of(analysis, candidate)
+  }
 }
 
 // Whether each root needs fewer affixes than any later one, or as many and is spelled before it.

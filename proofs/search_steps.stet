@@ -153,3 +153,54 @@ proof fn new_root_ranks_last(found: [Text], analyses: [Analysis], at: Int) {
     }
   }
 }
+
+// An analysis with no affixes has the word itself as its root.
+proof fn bare_root_is_the_word(grammar: Grammar, analysis: Analysis, word: Text) {
+  require grammar.is_possible(analysis, word.char_list()), analysis.affixes.is_empty()
+  claim analysis.root == word
+
+  prove spells(word.char_list(), analysis.root)
+
+  spelling_is_unique(analysis.root, word.char_list(), word, word.char_list())
+}
+
+// Any word can be analyzed as a root with no affixes.
+proof fn bare_root_is_possible(grammar: Grammar, root: Text) {
+  require root != ""
+  claim grammar.is_possible(Analysis { root, affixes: [] }, root.char_list())
+
+  candidate = Candidate { stem: root.char_list(), removed: [] }
+  prove grammar.leads_to(candidate, root.char_list())
+  prove grammar.is_analysis_of(Analysis { root, affixes: [] }, candidate)
+}
+
+proof fn analyses_have_one_order(a: [Analysis], b: [Analysis]) {
+  require every i in 1..a.size { comes_before(a[i - 1], a[i]) }
+  require every i in 1..b.size { comes_before(b[i - 1], b[i]) }
+  require every analysis in a { b.has(analysis) }
+  require every analysis in b { a.has(analysis) }
+  claim a == b
+
+  prove every j in 0..a.size {
+    every i in 0..j { comes_before(a[i], a[j]) }
+  }
+
+  prove every j in 0..b.size {
+    every i in 0..j { comes_before(b[i], b[j]) }
+  }
+
+  same_members_sorted(a, b, comes_before)
+}
+
+proof fn roots_have_one_order(a: [Text], b: [Text], analyses: [Analysis]) {
+  require is_ranked(a, analyses), is_ranked(b, analyses)
+  require every root in a { b.has(root) }
+  require every root in b { a.has(root) }
+  claim a == b
+
+  same_members_sorted(
+    a,
+    b,
+    (x, y) => (fewest_affixes(x, analyses), x) < (fewest_affixes(y, analyses), y),
+  )
+}
