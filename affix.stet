@@ -86,7 +86,7 @@ internal fn Affix.apply(self, stem: [Char], sounds: Sounds) -> List<Char>? {
   word
 }
 
-// Returns every stem that the affix turns into `word`. One may be listed more than once.
+// Returns every stem that the affix turns into `word`.
 internal fn Affix.undo(self, word: [Char], sounds: Sounds) -> List<List<Char>> {
   claim every stem in result { @word_from(stem, sounds) == word }
   claim every stem: List<Char> {

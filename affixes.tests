@@ -162,6 +162,17 @@ test "two forms that restore the same stem give one analysis" {
   expect suffixing.analyze("sulatin", roots("sulat")).size == 1
 }
 
+test "forms with the same text don't multiply the search" {
+  forms = "lnrst".chars.map(letter => Form("in", beside: ["{letter}"]))
+  suffixing = Grammar(
+    latin(),
+    List.filled_by(4, layer => List.filled(1, Affix("{layer}").suffix_forms(forms))),
+  )
+
+  // There's one candidate for each choice of layers.
+  expect suffixing.candidates("sulatinininin".char_list()).size == 16
+}
+
 test "a digraph can't have a vowel in it" {
   bad: Text = each("qu", "uh", "qui", "eau")
   sounds = Sounds("aeiou", digraphs: ["ng", "ny", "sy", bad])

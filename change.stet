@@ -22,15 +22,21 @@ internal fn Change.apply(self, stem: [Char], sounds: Sounds) -> List<Char>? {
   }
 }
 
-// Returns every stem that the change turns into `word`. One may be listed more than once.
+// Returns every stem that the change turns into `word`.
 internal fn Change.undo(self, word: [Char], sounds: Sounds) -> List<List<Char>> {
   claim every stem in result { @apply(stem, sounds) == word }
   claim every stem: List<Char> {
     if @apply(stem, sounds) == word { result.has(stem) }
   }
 
-  var stems = @guesses(word, sounds)
-  stems.retain(stem => @apply(stem, sounds) == word)
+  // Forms with the same text guess the same stem, and each repeat would multiply the search.
+  claim every stem in result { result.count_of(stem) == 1 }
+
+  var stems = List<List<Char>>()
+  for stem in take @guesses(word, sounds) {
+    if @apply(stem, sounds) == word { stems.push_unique(stem) }
+  }
+
   stems
 }
 
