@@ -72,6 +72,8 @@ pub fn Grammar.new(
 ) -> Grammar fails GrammarError {
   spec names = names_in(layers)
 
+  claim terminates
+
   // A valid grammar is always accepted, and no other is.
   claim succeeds
     == ((old sounds).has_no_vowel_in_digraph()
@@ -145,6 +147,8 @@ pub fn Grammar.new(
 // Adds the named affixes to a root. They're added in the order of their layers, whatever order
 // they're named in.
 pub fn Grammar.build(self, root: Str, affixes: [Text]) -> Text fails BuildError {
+  claim terminates
+
   // A word never has a forbidden combination, or two affixes from one layer.
   claim if succeeds { root != "" and not @is_forbidden(affixes) }
   claim if succeeds {

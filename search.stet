@@ -12,6 +12,8 @@ type Candidate { stem: List<Char>, removed: List<Int> }
 // Returns every way to build `word` from one of `roots`, which is none for an unknown word. Those
 // with the fewest affixes come first, and ties go by the root and then by the affixes' names.
 pub fn Grammar.analyze(self, word: Str, roots: Set<Text>) -> List<Analysis> {
+  claim terminates
+
   // Every analysis rebuilds the word exactly, from one of the roots.
   claim every analysis in result { @build(analysis.root, analysis.affixes) == word }
   claim every analysis in result { roots.has(analysis.root) }
@@ -75,6 +77,10 @@ pub fn Grammar.analyze(self, word: Str, roots: Set<Text>) -> List<Analysis> {
 // in that order and once each. An unknown word is returned whole.
 pub fn Grammar.roots_of(self, word: Str, roots: Set<Text>) -> List<Text> {
   spec analyses = @analyze(word, roots)
+
+  claim terminates
+
+  // This lets a proof that calls `roots_of` use the claims of `analyze`.
   claim @analyze(word, roots) returns _
 
   // An unknown word stays whole, and a known one gives just the roots that fit.
