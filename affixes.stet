@@ -116,6 +116,7 @@ pub fn Grammar.new(
     invariant entries.map(entry => entry.affix.name) == names_in(layers[..layer])
 
     for at, each in affixes {
+      // The entries are the affixes declared so far. Without these, the proof takes a long search.
       invariant is_well_formed(entries) and every entry in entries { entry.layer <= layer }
       invariant entries.map(entry => entry.affix.name)
         == names_in(layers[..layer]) + affixes[..at].map(other => other.name)

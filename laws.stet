@@ -23,8 +23,6 @@ pub proof fn listed_root_comes_first(grammar: Grammar, root: Text, roots: Set<Te
 
   if grammar.roots_of(root, roots) returns found and grammar.analyze(root, roots) returns analyses {
     bare_root_is_possible(grammar, root)
-    prove analyses.has(Analysis { root, affixes: [] })
-    prove fewest_affixes(root, analyses) == 0
     prove every analysis in analyses {
       if analysis.affixes.is_empty() { analysis.root == root }
     } by {
@@ -32,8 +30,6 @@ pub proof fn listed_root_comes_first(grammar: Grammar, root: Text, roots: Set<Te
     }
 
     prove found.has(root)
-    prove any analysis in analyses { analysis.root == found[0] }
-    prove fewest_affixes(found[0], analyses) <= 0
   }
 }
 

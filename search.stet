@@ -97,6 +97,7 @@ pub fn Grammar.roots_of(self, word: Str, roots: Set<Text>) -> List<Text> {
 
   var found = List<Text>()
   for at, analysis in take @analyze(word, roots) {
+    // `found` has just the roots of the analyses so far, already in their order.
     invariant every earlier in analyses[..at] { found.has(earlier.root) }
     invariant every root in found {
       any earlier in analyses[..at] { earlier.root == root }

@@ -11,8 +11,6 @@ proof fn name_is_counted(layers: [List<Affix>], layer: Int, at: Int) {
   claim names_in(layers).count_of(name) > earlier.count_of(name)
 
   here = layers[layer].map(each => each.name)
-  prove layers == layers[..layer] + [layers[layer]] + layers[layer + 1..]
-  prove names_in(layers) == names_in(layers[..layer]) + here + names_in(layers[layer + 1..])
   prove here == layers[layer][..at].map(each => each.name) + [name] + here[at + 1..]
 }
 
@@ -37,9 +35,6 @@ proof fn sorting_finds_the_order(
     grammar.names_at(as_named),
     name => grammar.position_named(name),
   )
-  prove is_permutation(positions, as_named)
-  prove is_permutation(sorted, positions)
-  prove every i in 1..positions.size { positions[i - 1] < positions[i] }
   permutation_sorted(sorted, positions, (a, b) => a < b)
 }
 

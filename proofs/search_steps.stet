@@ -139,17 +139,9 @@ proof fn new_root_ranks_last(found: [Text], analyses: [Analysis], at: Int) {
   require is_ranked(found, analyses)
   claim found.has(analyses[at].root) or is_ranked(found + [analyses[at].root], analyses)
 
-  next = analyses[at]
   prove every j in 0..analyses.size {
     every i in 0..j {
       (analyses[i].affixes.size, analyses[i].root) <= (analyses[j].affixes.size, analyses[j].root)
-    }
-  }
-
-  if not found.has(next.root) {
-    prove fewest_affixes(next.root, analyses) == next.affixes.size
-    prove every root in found {
-      (fewest_affixes(root, analyses), root) < (next.affixes.size, next.root)
     }
   }
 }
@@ -158,8 +150,6 @@ proof fn new_root_ranks_last(found: [Text], analyses: [Analysis], at: Int) {
 proof fn bare_root_is_the_word(grammar: Grammar, analysis: Analysis, word: Text) {
   require grammar.is_possible(analysis, word.char_list()), analysis.affixes.is_empty()
   claim analysis.root == word
-
-  prove spells(word.char_list(), analysis.root)
 
   spelling_is_unique(analysis.root, word.char_list(), word, word.char_list())
 }
