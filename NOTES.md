@@ -16,6 +16,7 @@ SPEC.md leaves these open. Each has the answer that the package gives today.
 4. I never get a forbidden combination, or affixes out of their allowed order.
 5. The same word gives the same answers in the same order, however my roots were listed.
 6. A word that no root fits comes back whole.
+7. What I declare is what's applied, and a valid grammar or choice of affixes is never refused.
 
 ## Other rules
 - An empty root is never matched, so a blank line in a list of roots doesn't make a word of an affix.
@@ -23,7 +24,9 @@ SPEC.md leaves these open. Each has the answer that the package gives today.
   two places is declared twice, under two names.
 - A grammar is refused if two affixes share a name, a forbidden combination is empty or names an
   unknown affix, or a digraph has a vowel in it.
-- Every character that isn't a declared vowel counts as a consonant, even a hyphen.
+- Every character that isn't a declared vowel counts as a consonant, even a hyphen. Where several
+  digraphs match, the longest counts.
+- An empty `beside` or `stems` is the same as leaving it out, so it doesn't narrow the form.
 - An infix goes in front of a stem that starts with a vowel. One that goes before the first vowel
   doesn't fit a stem with none, and a repetition doesn't fit a stem that lacks the part to copy.
 - Roots and names are ordered by their code points, and not by any language's alphabet.

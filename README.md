@@ -87,25 +87,52 @@ names affixes that no word may have all of.
 
 ## What's proved
 
-For any grammar, word and set of roots:
+Declaring, for any sounds, affixes and forbidden combinations:
+
+- What you declare is what's applied. No vowel, digraph, condition, form or change is dropped or
+  altered, and each affix is in the layer where you put it.
+- A grammar is accepted exactly when no two affixes share a name, no digraph has a vowel, and each
+  forbidden combination names one or more affixes, all of them declared. A refusal gives a fault
+  that's really there.
+
+Building, for any grammar, root and affixes:
+
+- Each form, infix and repetition makes the letters described above. A form has to meet all of its
+  conditions, the first that does is used, and the longest digraph counts. An infix or a repetition
+  never loses a letter of the stem.
+- An affix's changes are all made together and all removed together. In particular, a plain prefix
+  and suffix that are paired are only removed from a word that has both.
+- No built word or analysis has a forbidden combination, two affixes from one layer, or affixes out
+  of layer order.
+- Given a root that isn't empty, `build` accepts any affixes that may go together and that fit, and
+  makes the same word in whatever order you name them. A refusal gives a fault that's really there.
+
+Searching, for any grammar, word and set of roots:
 
 - Every analysis has one of your roots, and `build` turns it back into exactly the word you gave.
 - If `build` can make the word from one of your roots, `analyze` returns that root with those
-  affixes.
-- No built word or analysis has a forbidden combination, two affixes from one layer, or affixes out
-  of layer order.
-- An affix's changes are all made together and all removed together. In particular, a plain prefix
-  and suffix that are paired are only removed from a word that has both.
-- Analyses come in the order given above, with none repeated.
+  affixes, and `roots_of` returns that root.
 - `roots_of` returns the roots of the analyses and no others, or the whole word if there are none.
-- No input makes the package panic. That doesn't cover running out of memory.
+- Both calls give their answers in the order above, with none repeated, and the order in which you
+  listed your roots makes no difference. A listed root that isn't empty is its own first root.
+
+No input makes the package panic, and `Grammar`, `build`, `analyze` and `roots_of` always end.
+
+## Where the proofs stop
+
+- They don't limit time or memory, and say nothing about a call that runs out of memory.
+- The letters that a change makes are proved against definitions that share no code with it: the
+  `spec fn`s in change.stet, form.stet, infix.stet, repetition.stet and sounds.stet. That those
+  match the tables above is tested, on real words and against a slow model on generated grammars.
+- They take the claims of Stet's own libraries as given, such as how text is split into characters.
 
 ## What's only tested
 
-- That each form, infix and repetition makes the letters that the tables above describe. It's tested
-  on real words, and against a slow model on generated grammars.
-- The order of `roots_of`, and that it repeats no root.
-- Which declarations `Grammar` refuses, and which error a refusal gives.
+- The defaults of the arguments that you leave out, such as an infix's place.
+- The wording of the errors, and which digraph a refusal names.
+- That the order of roots and names is that of their code points.
+- The sample grammars, on a few dozen words. They haven't been checked against a corpus.
 - Speed. With the sample grammars and 100,000 roots, a word took under 10 microseconds on average,
   and one of two million letters about 30 ms. Time and memory grow with the number of ways to peel
-  affixes off the word, which can double with each layer that has an affix that matches.
+  affixes off the word. Each layer can multiply that by one more than the number of ways to remove
+  one of its affixes, so dozens of layers whose affixes look alike would be slow.
