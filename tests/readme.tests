@@ -1,7 +1,7 @@
 // The changes in README.md's table, declared as a user would. No claim covers an argument's
 // default, so these leave out all that they can.
 
-import affixes { Affix, Grammar, Sounds }
+import affixes { Affix, Form, Grammar, Sounds }
 
 fn check(affix: Affix, root: Str, word: Str) {
   grammar = Grammar(Sounds("aeiou"), [[affix]])
@@ -25,4 +25,10 @@ test "a repetition has no joiner, unless it's given one" {
 
 test "there are no digraphs, unless they're declared" {
   check(Affix("CV-").repeat(:consonant_and_vowel), "ngiti", "ningiti")
+}
+
+test "a form for an empty list of exceptions or neighbors isn't used" {
+  none_listed = List<Text>()
+  form = each(Form("bel", stems: none_listed), Form("be", beside: none_listed))
+  check(Affix("ber-").prefix_forms([form, Form("ber")]), "jalan", "berjalan")
 }
