@@ -258,3 +258,30 @@ test "a form with several conditions agrees with the model on every short stem" 
 test "a change agrees with the model on every short stem" (step: Step, digraphs: Digraphs) {
   check_on_short_stems(step, spell_all(digraphs))
 }
+
+// Returns the short stems that the affix fits.
+fn stems_taking(affix: Affix) -> List<Text> {
+  grammar = Grammar(Sounds("ai"), [[affix]])
+  short_stems().filter(stem => {
+    _ = grammar.build(stem, [affix.name]) catch _ { return false }
+    true
+  })
+}
+
+test "a form is used on just the stems that its list asks for" (
+  neighbors: Neighbors,
+  stems: Stems,
+) {
+  listed = spell_all(stems)
+  exception = Form("n", stems: listed)
+  exceptions = short_stems().filter(stem => listed.has(stem))
+  expect stems_taking(Affix("x").prefix_forms([exception])) == exceptions
+  expect stems_taking(Affix("x").suffix_forms([exception])) == exceptions
+
+  edges = spell_all(neighbors)
+  variant = Form("n", beside: edges)
+  expect stems_taking(Affix("x").prefix_forms([variant]))
+    == short_stems().filter(stem => edges.any(edge => stem.starts_with(edge)))
+  expect stems_taking(Affix("x").suffix_forms([variant]))
+    == short_stems().filter(stem => edges.any(edge => stem.ends_with(edge)))
+}
