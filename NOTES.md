@@ -26,7 +26,7 @@ SPEC.md leaves these open. Each has the answer that the package gives today.
   unknown affix, or a digraph has a vowel in it.
 - Every character that isn't a declared vowel counts as a consonant, even a hyphen. Where several
   digraphs match, the longest counts.
-- An empty `beside` or `stems` is the same as leaving it out, so it doesn't narrow the form.
+- A form with an empty `beside` or `stems` fits no stem. To have no such condition, leave it out.
 - An infix goes in front of a stem that starts with a vowel. One that goes before the first vowel
   doesn't fit a stem with none, and a repetition doesn't fit a stem that lacks the part to copy.
 - Roots and names are ordered by their code points, and not by any language's alphabet.

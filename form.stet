@@ -9,8 +9,8 @@ internal type Edge = start | end
 pub type Form {
   text: List<Char>,
   replaces: List<Char>,
-  beside: List<List<Char>>,
-  stems: List<List<Char>>,
+  beside: List<List<Char>>?,
+  stems: List<List<Char>>?,
   vowel_count: Size?,
 }
 
@@ -19,24 +19,25 @@ pub type Form {
 // - `beside`: what's left of the stem then has one of these at that edge.
 // - `stems`: the whole stem is one of these, which suits exceptions.
 // - `vowel_count`: the whole stem has exactly this many vowels.
+// No stem meets an empty `beside` or `stems`.
 pub fn Form.new(
   text: Str,
   replaces: Str = "",
-  beside: [Text] = [],
-  stems: [Text] = [],
+  beside: [Text]? = none,
+  stems: [Text]? = none,
   vowel_count: Size? = none,
 ) -> Form {
   // The text and every condition are kept as they were declared.
   claim result.text == text.char_list() and result.replaces == replaces.char_list()
-  claim result.beside == beside.map(each => each.char_list())
-  claim result.stems == stems.map(each => each.char_list())
+  claim result.beside == beside.map(listed => listed.map(each => each.char_list()))
+  claim result.stems == stems.map(listed => listed.map(each => each.char_list()))
   claim result.vowel_count == vowel_count
 
   Form {
     text: text.char_list(),
     replaces: replaces.char_list(),
-    beside: beside.map(each => each.char_list()),
-    stems: stems.map(each => each.char_list()),
+    beside: beside.map(listed => listed.map(each => each.char_list())),
+    stems: stems.map(listed => listed.map(each => each.char_list())),
     vowel_count,
   }
 }
@@ -44,10 +45,13 @@ pub fn Form.new(
 internal fn Form.fits(self, edge: Edge, stem: [Char], sounds: Sounds) -> Bool {
   claim result == @suits(edge, stem, sounds)
 
-  edge.strip(stem, @replaces) is some(rest)
-    and (@beside.is_empty() or @beside.any(letters => edge.strip(rest, letters) is not none))
-    and (@stems.is_empty() or @stems.any(each => each == stem))
-    and (@vowel_count is none or @vowel_count == sounds.vowel_count(stem))
+  rest = edge.strip(stem, @replaces) else return false
+  if @beside is some(neighbors) and neighbors.all(each => edge.strip(rest, each) is none) {
+    return false
+  }
+
+  if @stems is some(listed) and listed.all(each => each != stem) { return false }
+  @vowel_count is none or @vowel_count == sounds.vowel_count(stem)
 }
 
 // Swallows the letters that the form replaces, and adds its text.
@@ -94,12 +98,14 @@ internal spec fn with_first_form(
 // Whether the stem meets every condition that the form was given.
 internal spec fn Form.suits(self, edge: Edge, stem: [Char], sounds: Sounds) -> Bool {
   rest = edge.without(stem, @replaces.size)
-  is_beside = any letters in @beside { edge.has(rest, letters) }
-  is_listed = any listed in @stems { listed == stem }
 
   edge.has(stem, @replaces)
-    and (if @beside.size > 0 { is_beside })
-    and (if @stems.size > 0 { is_listed })
+    and (if @beside is some(neighbors) {
+      any letters in neighbors { edge.has(rest, letters) }
+    })
+    and (if @stems is some(listed) {
+      any each in listed { each == stem }
+    })
     and (if @vowel_count is some(count) { sounds.vowels_in(stem).size == count })
 }
 

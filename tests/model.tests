@@ -21,7 +21,7 @@ type Condition =
   | beside(Letters, Letters)
   | only_for(Root)
   | vowels(Count)
-  | several(Neighbors, Stems, Count?)
+  | several(Neighbors?, Stems?, Count?)
 
 type Shape { text: Letters, replaces: Letters?, condition: Condition }
 type Shapes = List<Shape> where 1 <= it.size <= 3
@@ -71,8 +71,11 @@ fn Shape.form(self) -> Form {
     :beside(x, y) => Form(spell(@text), @swallowed(), beside: [spell(x), spell(y)])
     :only_for(stem) => Form(spell(@text), @swallowed(), stems: [spell(stem)])
     :vowels(count) => Form(spell(@text), @swallowed(), vowel_count: count)
-    :several(neighbors, stems, count) =>
-      Form(spell(@text), @swallowed(), spell_all(neighbors), spell_all(stems), count)
+    :several(neighbors, stems, count) => {
+      beside = neighbors.map(words => spell_all(words))
+      listed = stems.map(words => spell_all(words))
+      Form(spell(@text), @swallowed(), beside, listed, count)
+    }
   }
 }
 
@@ -119,8 +122,8 @@ fn Condition.holds(self, stem: Str, is_beside: fn(Str) -> Bool) -> Bool {
     :only_for(listed) => stem == spell(listed)
     :vowels(count) => vowel_places(stem).size == count
     :several(neighbors, stems, count) => {
-      if neighbors.size > 0 and neighbors.all(x => not is_beside(spell(x))) { return false }
-      if stems.size > 0 and not spell_all(stems).has(stem) { return false }
+      if neighbors is some(edges) and edges.all(x => not is_beside(spell(x))) { return false }
+      if stems is some(listed) and not spell_all(listed).has(stem) { return false }
       vowel_places(stem).size == (count else return true)
     }
   }
@@ -246,8 +249,8 @@ fn check_on_short_stems(step: Step, digraphs: [Text]) {
 test "a form with several conditions agrees with the model on every short stem" (
   text: Letters,
   replaces: Letters,
-  neighbors: Neighbors,
-  stems: Stems,
+  neighbors: Neighbors?,
+  stems: Stems?,
   count: Count?,
 ) {
   shape = Shape { text, replaces, condition: :several(neighbors, stems, count) }
