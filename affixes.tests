@@ -212,3 +212,10 @@ test build_message {
   :forbidden(["ber-", "-i"]) => "the combination of ber- and -i is forbidden"
   :does_not_fit("meN-")      => "meN- doesn't fit the stem that it's added to"
 }
+
+test "a word is taken apart quickly when every root has its own form" {
+  known = List.filled_by(100_000, number => "kata{number}")
+  forms = known.map(root => Form("di", stems: [root]))
+  table = Grammar(latin(), [[Affix("di-").prefix_forms(forms)]])
+  expect table.roots_of("dikata99999", Set.of(known)) == ["kata99999"]
+}
