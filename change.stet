@@ -32,11 +32,10 @@ internal fn Change.undo(self, word: [Char], sounds: Sounds) -> List<List<Char>> 
   // Forms with the same text guess the same stem, and each repeat would multiply the search.
   claim every stem in result { result.count_of(stem) == 1 }
 
+  // Checking a guess may go through all of the forms, so the repeats are dropped first.
   var stems = List<List<Char>>()
-  for stem in take @guesses(word, sounds) {
-    if @apply(stem, sounds) == word { stems.push_unique(stem) }
-  }
-
+  for stem in take @guesses(word, sounds) { stems.push_unique(stem) }
+  stems.retain(stem => @apply(stem, sounds) == word)
   stems
 }
 
@@ -48,7 +47,7 @@ fn Change.guesses(self, word: [Char], sounds: Sounds) -> List<List<Char>> {
   }
 
   match self {
-    :attach(edge, forms) => forms.filter_map(form => form.detach(edge, word))
+    :attach(edge, forms) => forms.filter_map(form => form.detach(edge, word, sounds))
     :insert(infix) => infix.guesses(word, sounds)
     :repeat(repetition) => repetition.guesses(word, sounds)
   }

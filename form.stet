@@ -61,9 +61,11 @@ internal fn Form.attach(self, edge: Edge, stem: [Char]) -> List<Char>? {
   edge.join(try edge.strip(stem, @replaces), @text)
 }
 
-// Removes the form's text, and restores the letters that it swallowed.
-internal fn Form.detach(self, edge: Edge, word: [Char]) -> List<Char>? {
-  edge.join(try edge.strip(word, @text), @replaces)
+// Removes the form's text, and restores the letters that it swallowed. Returns none unless the form
+// fits that stem.
+internal fn Form.detach(self, edge: Edge, word: [Char], sounds: Sounds) -> List<Char>? {
+  stem = edge.join(try edge.strip(word, @text), @replaces)
+  if @fits(edge, stem, sounds) { stem } else { none }
 }
 
 fn Edge.strip(self, word: [Char], letters: [Char]) -> [Char]? {
