@@ -45,3 +45,12 @@ test "repetition" {
 test "a forbidden combination doesn't add a false root" {
   expect grammar().roots_of("memberikan", Set<Text>.of(["beri", "berik"])) == ["beri"]
 }
+
+test "a doubled root keeps the nasal of meN- in both halves" {
+  known = Set<Text>.of(["cat", "kira", "pukul", "tari"])
+  expect grammar().roots_of("menari-nari", known) == ["tari"]
+  expect grammar().roots_of("memukul-mukul", known) == ["pukul"]
+  expect grammar().roots_of("mengira-ngira", known) == ["kira"]
+  expect grammar().roots_of("mengecat-ngecat", known) == ["cat"]
+  expect grammar().analyze("menari-tari", known) == []
+}
