@@ -54,3 +54,21 @@ test "a doubled root keeps the nasal of meN- in both halves" {
   expect grammar().roots_of("mengecat-ngecat", known) == ["cat"]
   expect grammar().analyze("menari-tari", known) == []
 }
+
+test "under a nasal, the second half of a doubled word is the end of the first" {
+  (affix, suffix) = each(("meN-", ""), ("peN-", ""), ("peN-an", "an"))
+  language = grammar()
+  for initial in "abcdefghijklmnopqrstuvwxyz".chars {
+    for root in ["{initial}ala", "{initial}rala"] {
+      known = Set<Text>.of([root])
+      single = language.build(root, [affix])
+      half = single.trim_suffix(suffix)
+      if half.ends_with(root) {
+        expect language.analyze("{half}-{root}{suffix}", known).size == 1
+      } else {
+        expect language.analyze("{half}-{root}{suffix}", known) == []
+        expect language.analyze("{half}-{half[2..]}{suffix}", known).size == 1
+      }
+    }
+  }
+}
