@@ -4,21 +4,36 @@ import affixes { Affix, Form, Grammar, Sounds }
 
 const vowels: List<Text> = ["a", "e", "i", "o", "u"]
 
-// The forms of meN- or peN-, where `start` is "me" or "pe". The N stands for a nasal that suits the
-// root's first sound, and swallows a k, p, s or t unless that begins a cluster.
-fn nasal(start: Str) -> List<Form> {
+// The forms in which a nasal becomes part of the root. It swallows a k, p, s or t unless that
+// begins a cluster, and gives a root of one syllable another.
+fn merged_nasal(start: Str) -> List<Form> {
   [
     Form("{start}nge", vowel_count: 1),
-    Form("{start}m", stems: ["punya"]),
     Form("{start}ng", replaces: "k", beside: vowels),
     Form("{start}m", replaces: "p", beside: vowels),
     Form("{start}ny", replaces: "s", beside: vowels),
     Form("{start}n", replaces: "t", beside: vowels),
+  ]
+}
+
+// The forms of meN- or peN-, where `start` is "me" or "pe". The N stands for a nasal that suits the
+// root's first sound.
+fn nasal(start: Str) -> List<Form> {
+  [Form("{start}m", stems: ["punya"])] + merged_nasal(start) + [
     Form("{start}ng", beside: vowels + ["g", "h", "k"]),
     Form("{start}m", beside: ["b", "f", "p", "v"]),
     Form("{start}n", beside: ["c", "d", "j", "s", "t", "z"]),
     Form(start),
   ]
+}
+
+// A nasal that has become part of the root is doubled with it, as in me-nari-nari, and any other
+// isn't, as in mem-baca-baca.
+fn doubled_with_nasal(name: Str, start: Str) -> Affix {
+  Affix(name)
+    .prefix_forms(merged_nasal("") + [Form("")])
+    .repeat(:whole, "-")
+    .prefix_forms(nasal(start))
 }
 
 // The forms of ber- or per-, where `start` is "be" or "pe".
@@ -32,17 +47,20 @@ pub fn grammar() -> Grammar {
     [
       Affix("ber-").prefix_forms(with_r("be")),
       Affix("peN-").prefix_forms(nasal("pe")),
+      doubled_with_nasal("peN-doubled", "pe"),
       Affix("ter-").prefix_forms([Form("te", beside: ["r"]), Form("ter")]),
       Affix("se-").prefix("se"),
     ],
     [
       Affix("meN-").prefix_forms(nasal("me")),
+      doubled_with_nasal("meN-doubled", "me"),
       Affix("di-").prefix("di"),
       // The p of per- is never swallowed, so these aren't just meN- and di- before it.
       Affix("memper-").prefix_forms(with_r("pe")).prefix("mem"),
       Affix("diper-").prefix_forms(with_r("pe")).prefix("di"),
       Affix("ke-an").prefix("ke").suffix("an"),
       Affix("peN-an").prefix_forms(nasal("pe")).suffix("an"),
+      doubled_with_nasal("peN-doubled-an", "pe").suffix("an"),
       Affix("per-an").prefix_forms(with_r("pe")).suffix("an"),
     ],
     [Affix("-kan").suffix("kan"), Affix("-i").suffix("i"), Affix("-an").suffix("an")],
@@ -51,12 +69,17 @@ pub fn grammar() -> Grammar {
   ]
 
   var forbidden: List<List<Text>> = [["ber-", "-i"], ["se-", "-i"], ["se-", "-kan"]]
-  for prefix in ["meN-", "di-", "memper-", "diper-", "ter-", "peN-"] {
+  for prefix in ["meN-", "meN-doubled", "di-", "memper-", "diper-", "ter-", "peN-", "peN-doubled"] {
     forbidden.push([prefix, "-an"])
   }
 
-  for pair in ["ke-an", "peN-an", "per-an"] {
+  for pair in ["ke-an", "peN-an", "peN-doubled-an", "per-an"] {
     for suffix in ["-kan", "-i", "-an"] { forbidden.push([pair, suffix]) }
+  }
+
+  // Doubling a root before its nasal is added would leave the nasal out of the copy.
+  for affix in ["meN-", "meN-doubled", "peN-", "peN-doubled", "peN-an", "peN-doubled-an"] {
+    forbidden.push(["doubled", affix])
   }
 
   Grammar(Sounds("aeiou", digraphs: ["kh", "ng", "ny", "sy"]), layers, forbidden)

@@ -39,6 +39,9 @@ test "paired affixes, alone and among others" {
 
 test "repetition" {
   check("lari", ["doubled", "ber-"], "berlari-lari")
+  check("baca", ["meN-doubled"], "membaca-baca")
+  check("sia", ["meN-doubled", "-kan"], "menyia-nyiakan")
+  check("kira", ["peN-doubled-an"], "pengira-ngiraan")
   check("daun", ["Ce-", "-an"], "dedaunan")
 }
 
@@ -64,7 +67,9 @@ test "under a nasal, the second half of a doubled word is the end of the first" 
       single = language.build(root, [affix])
       half = single.trim_suffix(suffix)
       if half.ends_with(root) {
-        expect language.analyze("{half}-{root}{suffix}", known).size == 1
+        // Before an r, per-an is spelled like peN-an, so such a word has that analysis too.
+        ways = if affix == "peN-an" and initial == 'r' { 2 } else { 1 }
+        expect language.analyze("{half}-{root}{suffix}", known).size == ways
       } else {
         expect language.analyze("{half}-{root}{suffix}", known) == []
         expect language.analyze("{half}-{half[2..]}{suffix}", known).size == 1
