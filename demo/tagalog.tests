@@ -33,3 +33,7 @@ test "a suffix changes the end of the root" {
   check("bayad", ["-an", "-in-"], "binayaran")
   check("ganda", ["ka-an"], "kagandahan")
 }
+
+test "a root that starts with ma isn't mistaken for maN- under an infix" {
+  expect grammar().roots_of("minamana", Set<Text>.of(["mana", "pana"])) == ["mana"]
+}
