@@ -37,3 +37,16 @@ test "a suffix changes the end of the root" {
 test "a root that starts with ma isn't mistaken for maN- under an infix" {
   expect grammar().roots_of("minamana", Set<Text>.of(["mana", "pana"])) == ["mana"]
 }
+
+test "no verb has two voices" {
+  actor: List<Text> = ["-um-", "mag-", "nag-", "maN-", "maN-CV-"]
+  language = grammar()
+  for first in actor {
+    expect language.build("bili", [first]) succeeds
+
+    // -in- marks the aspect of a verb in any voice but the actor's.
+    for second in actor + ["-in", "i-", "-in-"] {
+      expect language.build("bili", [first, second]) fails :same_layer(_, _) | :forbidden(_)
+    }
+  }
+}
