@@ -62,5 +62,10 @@ pub fn grammar() -> Grammar {
     for other in ["-in", "i-"] { forbidden.push([actor, other]) }
   }
 
+  // The affixes of one layer already exclude each other, but maN- is in an earlier one than these.
+  for actor in ["maN-", "maN-CV-"] {
+    for other in ["-um-", "-in-", "mag-", "nag-"] { forbidden.push([actor, other]) }
+  }
+
   Grammar(Sounds("aeiou", digraphs: ["ng"]), layers, forbidden)
 }
