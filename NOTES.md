@@ -8,6 +8,15 @@ SPEC.md leaves these open. Each has the answer that the package gives today.
 - **Which fixed order?** Fewest affixes first, then by root, then by the affixes' names.
 - **Can a combination be forbidden for one root only?** No. A forbidden combination names affixes,
   so a well-formed word that nobody uses is still built and recognized.
+- **May a form swallow half of a digraph?** Yes, since forms match letters. With *kh* declared,
+  `Form("meng", replaces: "k")` makes *menghawatir* of *khawatir*. Matching whole sounds would stop
+  that, but `beside: ["k"]` would then no longer cover *kh*, which the Indonesian sample relies on.
+- **Should a search give up when it has too much to try?** It never does, since "all are returned".
+  So a grammar with many look-alike layers can take seconds and gigabytes on one word, as README.md
+  says. The alternative is a limit that the caller sets, with a failure when it's reached.
+- **Can a vowel be spelled with several characters?** No. Sundanese *eu* counts as two vowels, and a
+  combining accent as a letter of its own, so a repetition or an infix can split them. The
+  alternative is a list of such vowels, like the digraphs.
 
 ## Rules that must always hold
 1. Every analysis that I get back rebuilds exactly the word that I gave, from one of my roots.
@@ -20,6 +29,8 @@ SPEC.md leaves these open. Each has the answer that the package gives today.
 
 ## Other rules
 - An empty root is never matched, so a blank line in a list of roots doesn't make a word of an affix.
+- A form with no text may swallow a whole stem. The word is then empty, and is taken apart like any
+  other.
 - Naming one affix twice in `build` is refused, as two from one layer. An affix that can occur in
   two places is declared twice, under two names.
 - A grammar is refused if two affixes share a name, a forbidden combination is empty or names an

@@ -82,8 +82,9 @@ Of a list of forms, the first that fits is used. If none does, the affix doesn't
 | `vowel_count: 1` | the whole stem has that many vowels. |
 
 The stem is the root with every earlier change made. `Sounds("aeiou", digraphs: ["ng"])` gives the
-vowels, and the consonants that are spelled with several letters. Each `forbidden` combination
-names affixes that no word may have all of.
+vowels, and the consonants that are spelled with several letters. Only infixes and repetitions keep
+a digraph together. A form matches letters, so `replaces: "k"` also takes the k of *kh*, unless
+`beside` rules that out. Each `forbidden` combination names affixes that no word may have all of.
 
 ## What's proved
 
@@ -98,8 +99,8 @@ Declaring, for any sounds, affixes and forbidden combinations:
 Building, for any grammar, root and affixes:
 
 - Each form, infix and repetition makes the letters described above. A form has to meet all of its
-  conditions, the first that does is used, and the longest digraph counts. An infix or a repetition
-  never loses a letter of the stem.
+  conditions, and the first that does is used. An infix or a repetition takes the longest digraph
+  as one consonant, and never loses a letter of the stem.
 - An affix's changes are all made together and all removed together. In particular, a plain prefix
   and suffix that are paired are only removed from a word that has both.
 - No built word or analysis has a forbidden combination, two affixes from one layer, or affixes out
@@ -131,8 +132,12 @@ No input makes the package panic, and `Grammar`, `build`, `analyze` and `roots_o
 - The defaults of the arguments that you leave out, such as an infix's place.
 - The wording of the errors, and which digraph a refusal names.
 - That the order of roots and names is that of their code points.
-- The sample grammars, on a few dozen words. They haven't been checked against a corpus.
-- Speed. With the sample grammars and 100,000 roots, a word took under 10 microseconds on average,
-  and one of two million letters about 30 ms. Time and memory grow with the number of ways to peel
-  affixes off the word. Each layer can multiply that by one more than the number of ways to remove
-  one of its affixes, so dozens of layers whose affixes look alike would be slow.
+- The sample grammars, on a few dozen words. They haven't been checked against a corpus, and they
+  miss some common words, such as *pelajar* and *berkelanjutan*.
+- Speed. With the sample grammars and 100,000 roots, a word took up to 20 microseconds on average,
+  and one of two million letters up to about 0.1 s. The time grows in step with each list in a
+  grammar, as long as there are few ways to peel affixes off the word.
+
+Layers whose affixes look alike, or add no letters, multiply those ways, even for a short or unknown
+word. Twenty layers of the same suffix took 0.4 s on a word that repeats it. Ten layers, each of
+three suffixes that replace any final vowel, took about as long on a word of four letters.
