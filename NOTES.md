@@ -1,22 +1,7 @@
 # Notes
 
 ## Open questions
-SPEC.md leaves these open. Each has the answer that the package gives today.
-
-- **Is a listed root taken apart too?** Yes. With *beruang* (bear) and *uang* (money) both listed,
-  *beruang* has both roots, since "all are returned".
-- **Which fixed order?** Fewest affixes first, then by root, then by the affixes' names.
-- **Can a combination be forbidden for one root only?** No. A forbidden combination names affixes,
-  so a well-formed word that nobody uses is still built and recognized.
-- **May a form swallow half of a digraph?** Yes, since forms match letters. With *kh* declared,
-  `Form("meng", replaces: "k")` makes *menghawatir* of *khawatir*. Matching whole sounds would stop
-  that, but `beside: ["k"]` would then no longer cover *kh*, which the Indonesian sample relies on.
-- **Should a search give up when it has too much to try?** It never does, since "all are returned".
-  So a grammar with many look-alike layers can take seconds and gigabytes on one word, as README.md
-  says. The alternative is a limit that the caller sets, with a failure when it's reached.
-- **Can a vowel be spelled with several characters?** No. Sundanese *eu* counts as two vowels, and a
-  combining accent as a letter of its own, so a repetition or an infix can split them. The
-  alternative is a list of such vowels, like the digraphs.
+None.
 
 ## Rules that must always hold
 1. Every analysis that I get back rebuilds exactly the word that I gave, from one of my roots.
@@ -26,8 +11,22 @@ SPEC.md leaves these open. Each has the answer that the package gives today.
 5. The same word gives the same answers in the same order, however my roots were listed.
 6. A word that no root fits comes back whole.
 7. What I declare is what's applied, and a valid grammar or choice of affixes is never refused.
+8. With a dictionary, a word's analyses are exactly the roots and affixes that build it with that
+   dictionary, in the same order however the entries were listed.
+9. I never get a root with an affix that it doesn't take, or with a combination that its entry or
+   the grammar forbids. An irregular form excuses neither.
+10. A dictionary whose entries have only roots gives the same answers for those roots as a plain
+    list of them.
 
 ## Other rules
+- A listed root is taken apart too. With *beruang* (bear) and *uang* (money) both listed, *beruang*
+  has both roots.
+- Answers go by fewest affixes, then by root, then by the affixes' names.
+- Forms match letters, so one may swallow half of a digraph. With *kh* declared,
+  `Form("meng", replaces: "k")` makes *menghawatir* of *khawatir*.
+- A search never gives up, however much it has to try.
+- A vowel is one character. Sundanese *eu* counts as two, and a combining accent as a letter of its
+  own, so a repetition or an infix can split them.
 - An empty root is never matched, so a blank line in a list of roots doesn't make a word of an affix.
 - A form with no text may swallow a whole stem. The word is then empty, and is taken apart like any
   other.
@@ -41,3 +40,24 @@ SPEC.md leaves these open. Each has the answer that the package gives today.
 - An infix goes in front of a stem that starts with a vowel. One that goes before the first vowel
   doesn't fit a stem with none, and a repetition doesn't fit a stem that lacks the part to copy.
 - Roots and names are ordered by their code points, and not by any language's alphabet.
+
+## Rules of a dictionary
+- An entry takes every affix unless it lists some, and none if its list is empty. Its forbidden
+  combinations are on top of the grammar's. The root alone is always a word.
+- An irregular form applies when its affixes are exactly the word's innermost ones, in layer order.
+  If several apply, the one with the most affixes wins.
+- Its spelling stands for the root and those affixes whole, both halves of a pair included, even
+  where they wouldn't have fitted. The other affixes are added to that spelling by the usual rules.
+  What the rules alone would have made is neither built nor recognized.
+- An analysis has the entry's root and all of the affixes, including those of an irregular form.
+  Roots may share an irregular spelling, and all are returned.
+- A word takes about as long among 100,000 entries as among 100, even if each has irregular forms.
+- A dictionary is refused, naming the root and the fault, exactly when:
+  - a root is empty, or has two entries;
+  - an entry names an affix that the grammar lacks, or has an empty forbidden combination;
+  - an irregular form has no affixes or an empty spelling, has the same affixes as another in its
+    entry, or has affixes that couldn't go together on that root.
+- Of several faulty entries, the first is named.
+- Where `build` has several reasons to refuse, it gives the first of these: an empty root, a root
+  with no entry, affixes that the grammar doesn't allow, an affix that isn't taken, a combination
+  that the entry forbids, and an affix that doesn't fit.
