@@ -1,4 +1,4 @@
-// Says what each root takes, and builds words that obey it.
+// Says what each root takes, and builds and takes apart words that obey it.
 
 part of affixes
 
@@ -8,7 +8,12 @@ part of affixes
 pub data DictionaryEntry { root: Text, takes: List<Text>? = none, forbidden: List<List<Text>> = [] }
 
 // A grammar, and an entry for each of its language's roots.
-pub type Dictionary { grammar: Grammar, listings: Map<Text, DictionaryEntry> }
+pub type Dictionary {
+  grammar: Grammar,
+  listings: Map<Text, DictionaryEntry>,
+  // The spellings that the grammar adds affixes to, and looks for when it removes them.
+  stems: Set<Text>,
+}
 
 pub data DictionaryError { root: Text, fault: EntryFault }
 
@@ -53,7 +58,7 @@ pub fn Dictionary.new(take grammar: Grammar, entries: [DictionaryEntry]) -> Dict
     listings[root] = entry
   }
 
-  Dictionary { grammar, listings }
+  Dictionary { grammar, stems: Set.of(listings.keys()), listings }
 }
 
 fn Grammar.check_entry(self, entry: DictionaryEntry) fails EntryFault {
@@ -79,6 +84,19 @@ pub fn Dictionary.build(self, root: Str, affixes: [Text]) -> Text fails BuildErr
   names = @grammar.in_layer_order(affixes)
   entry.check_choice(names)
   @grammar.build(root, names)
+}
+
+// Returns every way to build `word` with this dictionary, in the order of `Grammar.analyze`.
+pub fn Dictionary.analyze(self, word: Str) -> List<Analysis> {
+  @grammar.analyze(word, @stems).filter(guess => @confirms(guess, word))
+}
+
+// Returns the words to index or search for in place of `word`, as `Grammar.roots_of` does.
+pub fn Dictionary.roots_of(self, word: Str) -> List<Text> { roots_or_word(@analyze(word), word) }
+
+// Whether the guess builds the word. Asking `build` keeps an entry's rules in one place.
+fn Dictionary.confirms(self, guess: Analysis, word: Str) -> Bool {
+  (@build(guess.root, guess.affixes) == word) catch _ { false }
 }
 
 // Returns the names from the root outward, if the grammar lets them go together.

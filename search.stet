@@ -95,8 +95,24 @@ pub fn Grammar.roots_of(self, word: Str, roots: Set<Text>) -> List<Text> {
   // The roots that need the fewest affixes come first, ties go by spelling, and none is repeated.
   claim is_ranked(result, analyses)
 
+  roots_or_word(@analyze(word, roots), word)
+}
+
+// Returns the roots of the analyses, once each, or the word if there are none.
+fn roots_or_word(analyses: [Analysis], word: Str) -> List<Text> {
+  proved require every i in 1..analyses.size { comes_before(analyses[i - 1], analyses[i]) }
+  claim if analyses.is_empty() {
+    result == [word]
+  } else {
+    (every analysis in analyses { result.has(analysis.root) }) and every root in result {
+      any analysis in analyses { analysis.root == root }
+    }
+  }
+
+  claim is_ranked(result, analyses)
+
   var found = List<Text>()
-  for at, analysis in take @analyze(word, roots) {
+  for at, analysis in analyses {
     // `found` has just the roots of the analyses so far, already in their order.
     invariant every earlier in analyses[..at] { found.has(earlier.root) }
     invariant every root in found {

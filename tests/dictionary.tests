@@ -9,6 +9,16 @@ fn in_indonesian(entries: [DictionaryEntry]) -> Dictionary {
 
 fn plain(root: Str) -> DictionaryEntry { DictionaryEntry { root } }
 
+// Returns all of the word's analyses, in order, each written as in "ukur + meN-".
+fn ways(dictionary: Dictionary, word: Str) -> List<Text> {
+  dictionary.analyze(word).map(each => ([each.root] + each.affixes).join(" + "))
+}
+
+fn check_whole(dictionary: Dictionary, word: Str) {
+  expect dictionary.analyze(word) == []
+  expect dictionary.roots_of(word) == [word]
+}
+
 test "a root takes just the affixes that its entry lists, or all if it has no list" {
   dictionary = in_indonesian([plain("ukur"), DictionaryEntry { root: "kukur", takes: ["-nya"] }])
   expect dictionary.build("ukur", ["meN-"]) == "mengukur"
@@ -16,12 +26,19 @@ test "a root takes just the affixes that its entry lists, or all if it has no li
   expect dictionary.build("kukur", ["meN-"]) fails :not_taken("meN-")
   expect dictionary.build("kukur", ["-nya", "-lah"]) fails :not_taken("-lah")
   expect dictionary.build("tulis", ["meN-"]) fails :unknown_root("tulis")
+
+  expect ways(dictionary, "mengukur") == ["ukur + meN-"]
+  expect ways(dictionary, "kukurnya") == ["kukur + -nya"]
+  expect dictionary.roots_of("mengukur") == ["ukur"]
+  check_whole(dictionary, "menulis")
 }
 
 test "a root that takes nothing is still a word" {
   dictionary = in_indonesian([plain("ukur"), DictionaryEntry { root: "kukur", takes: [] }])
   expect dictionary.build("kukur", []) == "kukur"
   expect dictionary.build("kukur", ["-nya"]) fails :not_taken("-nya")
+  expect ways(dictionary, "kukur") == ["kukur"]
+  check_whole(dictionary, "kukurnya")
 }
 
 test "an entry forbids a combination for its own root alone" {
@@ -30,6 +47,21 @@ test "an entry forbids a combination for its own root alone" {
   expect dictionary.build("datang", ["-kan", "ber-"]) fails :forbidden_for_root(["ber-", "-kan"])
   expect dictionary.build("datang", ["ber-", "-an"]) == "berdatangan"
   expect dictionary.build("dasar", ["ber-", "-kan"]) == "berdasarkan"
+
+  expect ways(dictionary, "berdatangan") == ["datang + ber- + -an"]
+  expect ways(dictionary, "datangkan") == ["datang + -kan"]
+  expect ways(dictionary, "berdasarkan") == ["dasar + ber- + -kan"]
+  check_whole(dictionary, each("berdatangkan", "berdatangkannya"))
+}
+
+test "entries that have only roots give the answers of a plain list" {
+  roots: List<Text> = ["uang", "ukur", "ruang", "kukur", "beruang"]
+  dictionary = in_indonesian(roots.map(root => plain(root)))
+  grammar = indonesian.grammar()
+  for word in ["beruang", "mengukur", "keuangannya", "mengunduh", "ber", "", "日本語"] {
+    expect dictionary.analyze(word) == grammar.analyze(word, Set.of(roots))
+    expect dictionary.roots_of(word) == grammar.roots_of(word, Set.of(roots))
+  }
 }
 
 test "a dictionary refuses what its grammar does, before it looks at what the root takes" {
