@@ -1,6 +1,6 @@
 // The common affixes of Indonesian. It's a sample to start from, and not a full grammar.
 
-import affixes { Affix, Form, Grammar, Sounds }
+import affixes { Affix, Dictionary, DictionaryEntry, Form, Grammar, IrregularForm, Sounds }
 
 const vowels: List<Text> = ["a", "e", "i", "o", "u"]
 
@@ -83,4 +83,32 @@ pub fn grammar() -> Grammar {
   }
 
   Grammar(Sounds("aeiou", digraphs: ["kh", "ng", "ny", "sy"]), layers, forbidden)
+}
+
+// A few roots, to show what an entry can say.
+pub fn dictionary() -> Dictionary {
+  Dictionary(grammar(), [
+    DictionaryEntry { root: "dasar" },
+    DictionaryEntry { root: "datang", forbidden: [["ber-", "-kan"]] },
+    DictionaryEntry { root: "kukur", takes: ["-nya"] },
+    DictionaryEntry {
+      root: "sayur",
+      irregular: [
+        IrregularForm { affixes: ["doubled"], spelling: "sayur-mayur" },
+        IrregularForm { affixes: ["doubled", "-an"], spelling: "sayur-sayuran" },
+      ],
+    },
+    DictionaryEntry {
+      root: "tahu",
+      irregular: [
+        IrregularForm { affixes: ["meN-"], spelling: "mengetahu" },
+        IrregularForm { affixes: ["peN-an"], spelling: "pengetahuan" },
+      ],
+    },
+    DictionaryEntry {
+      root: "tani",
+      irregular: [IrregularForm { affixes: ["peN-"], spelling: "petani" }],
+    },
+    DictionaryEntry { root: "ukur" },
+  ])
 }

@@ -77,3 +77,14 @@ test "under a nasal, the second half of a doubled word is the end of the first" 
     }
   }
 }
+
+test "the sample dictionary finds irregular words, and not those that an entry rules out" {
+  sample = dictionary()
+  expect sample.roots_of("mengukur") == ["ukur"]
+  expect sample.roots_of("kukurnya") == ["kukur"]
+  expect sample.roots_of("berdasarkan") == ["dasar"]
+  expect sample.roots_of(each("sayur-mayur", "sayur-sayuran")) == ["sayur"]
+  expect sample.roots_of(each("mengetahui", "pengetahuan")) == ["tahu"]
+  expect sample.roots_of("petani") == ["tani"]
+  expect sample.analyze("berdatangkan") == []
+}

@@ -39,7 +39,14 @@ fn show_tagalog() {
   for word in ["isinulat", "nagtatrabaho", "mamimili"] { show_analyses(grammar, word, roots) }
 }
 
+fn show_dictionaries() {
+  Console.print("With a dictionary")
+  Console.print("  mengukur: {indonesian.dictionary().roots_of("mengukur").join(" ")}")
+  Console.print("  bibilhin: {tagalog.dictionary().roots_of("bibilhin").join(" ")}")
+}
+
 fn main() {
   show_indonesian()
   show_tagalog()
+  show_dictionaries()
 }

@@ -18,6 +18,9 @@ test "the demo prints its words" {
       isinulat: sulat + -in- + i-
       nagtatrabaho: trabaho + CV- + nag-
       mamimili: bili + maN-CV-, or pili + maN-CV-
+    With a dictionary
+      mengukur: ukur
+      bibilhin: bili
 
     """
 }

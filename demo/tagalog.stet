@@ -1,6 +1,6 @@
 // Some common affixes of Tagalog. It's a sample to start from, and not a full grammar.
 
-import affixes { Affix, Form, Grammar, Sounds }
+import affixes { Affix, Dictionary, DictionaryEntry, Form, Grammar, IrregularForm, Sounds }
 
 const vowels: List<Text> = ["a", "e", "i", "o", "u"]
 
@@ -68,4 +68,27 @@ pub fn grammar() -> Grammar {
   }
 
   Grammar(Sounds("aeiou", digraphs: ["ng"]), layers, forbidden)
+}
+
+// A few roots, to show what an entry can say.
+pub fn dictionary() -> Dictionary {
+  Dictionary(grammar(), [
+    DictionaryEntry { root: "at", takes: [] },
+    DictionaryEntry {
+      root: "bili",
+      irregular: [
+        IrregularForm { affixes: ["-in"], spelling: "bilhin" },
+        IrregularForm { affixes: ["-an"], spelling: "bilhan" },
+      ],
+    },
+    DictionaryEntry {
+      root: "dating",
+      irregular: [IrregularForm { affixes: ["CV-"], spelling: "darating" }],
+    },
+    DictionaryEntry {
+      root: "gamit",
+      irregular: [IrregularForm { affixes: ["maN-"], spelling: "manggamit" }],
+    },
+    DictionaryEntry { root: "sulat" },
+  ])
 }

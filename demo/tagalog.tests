@@ -50,3 +50,12 @@ test "no verb has two voices" {
     }
   }
 }
+
+test "the sample dictionary finds irregular words, and not those that an entry rules out" {
+  sample = dictionary()
+  expect sample.roots_of(each("bilhin", "bibilhin", "binilhan", "bumili")) == ["bili"]
+  expect sample.roots_of("dumarating") == ["dating"]
+  expect sample.roots_of("manggamit") == ["gamit"]
+  expect sample.roots_of("sumulat") == ["sulat"]
+  expect sample.analyze("umat") == []
+}
