@@ -1,12 +1,22 @@
 // Runs both sample grammars on a dictionary of real size, and on words far longer than real ones.
 
-import affixes { Grammar }
+import affixes { Dictionary, DictionaryEntry, Grammar, IrregularForm }
 import random
 import ../demo/indonesian
 import ../demo/tagalog
 
 const root_count = 100_000
 const long_word_size = 1_000_000
+const few_root_count = 100
+
+// This leaves room for noise. A search that went through the entries would be far slower still.
+const slowdown_limit = 5
+
+type TooSlow {}
+
+TooSlow is Shown {
+  fn text(self) -> Text { "a word takes longer in a larger dictionary" }
+}
 
 type LostRoot { root: Text }
 
@@ -39,6 +49,40 @@ fn round_trip(label: Str, grammar: Grammar, affixes: [Text], roots: Set<Text>) {
   Console.print("{label}: {(Clock.monotonic() - start) / words.size} a word")
 }
 
+// Returns an entry that has some of everything.
+fn full_entry(root: Str) -> DictionaryEntry {
+  DictionaryEntry {
+    root,
+    takes: ["ber-", "meN-", "di-", "-kan", "-i", "-nya"],
+    forbidden: [["ber-", "-kan"]],
+    irregular: [
+      IrregularForm { affixes: ["meN-"], spelling: "nge{root}" },
+      IrregularForm { affixes: ["di-", "-kan"], spelling: "di{root}in" },
+    ],
+  }
+}
+
+// Returns the time that a word takes among `roots`. The words are built from `sought`, two with
+// irregular forms and one by rule. The fastest round counts, so that a busy machine doesn't.
+fn dictionary_time(label: Str, roots: [Text], sought: [Text], rounds: Int) -> Duration {
+  dictionary = Dictionary(indonesian.grammar(), roots.map(root => full_entry(root)))
+  choices: List<List<Text>> = [["meN-", "-kan", "-nya"], ["di-", "-kan"], ["di-", "-i"]]
+  words = sought.flat_map(root => choices.map(affixes => (root, dictionary.build(root, affixes))))
+
+  var fastest = 1h
+  for _ in 0..rounds {
+    start = Clock.monotonic()
+    for (root, word) in words {
+      if not dictionary.roots_of(word).has(root) { fail LostRoot { root: root.first_bytes(40) } }
+    }
+
+    fastest = min(fastest, (Clock.monotonic() - start) / words.size)
+  }
+
+  Console.print("{label}: {fastest} a word")
+  fastest
+}
+
 fn main() {
   roots = made_up_roots()
   round_trip("Indonesian", indonesian.grammar(), ["meN-", "-kan", "-nya"], roots)
@@ -48,4 +92,13 @@ fn main() {
   long_roots = Set.of(["um", "in", "ke", "an", "a-"].map(piece => piece.repeat(long_word_size / 2)))
   round_trip("Indonesian, long", indonesian.grammar(), ["doubled", "ke-an"], long_roots)
   round_trip("Tagalog, long", tagalog.grammar(), ["CV-", "-um-"], long_roots)
+
+  listed = roots.keys()
+  _ = dictionary_time("Dictionary, every root", listed, listed, rounds: 1)
+  _ = dictionary_time("Dictionary, long", long_roots.keys(), long_roots.keys(), rounds: 1)
+
+  few = listed.last_items(few_root_count)
+  among_few = dictionary_time("Among a few entries", few, few, rounds: 200)
+  among_all = dictionary_time("Among all entries", listed, few, rounds: 200)
+  if among_all > among_few * slowdown_limit { fail TooSlow {} }
 }
