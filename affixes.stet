@@ -5,7 +5,7 @@ pub module
 
 must not panic
 
-part dictionary, laws, search, proofs/grammar_steps, proofs/search_steps
+part dictionary, laws, search, proofs/dictionary_steps, proofs/grammar_steps, proofs/search_steps
 
 import ./affix
 import ./form

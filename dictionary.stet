@@ -27,6 +27,9 @@ pub type Dictionary {
   // What each irregular spelling stands for, so that a search needn't go through the entries.
   origins: Map<Text, List<Analysis>>,
 }
+  claim every root, listing in @listings {
+    listing.entry.root == root and @grammar.is_listing(listing)
+  }
 
 // An entry that has been checked, and its irregular spellings by their affixes in layer order.
 type Listing { entry: DictionaryEntry, spellings: Map<List<Text>, Text> }
@@ -80,8 +83,51 @@ RootError is Shown {
 // Checks the entries against the grammar. Their order makes no difference to any answer.
 pub fn Dictionary.new(take grammar: Grammar, entries: [DictionaryEntry]) -> Dictionary
     fails DictionaryError {
+  spec language = old grammar
+
+  claim terminates
+
+  // A valid dictionary is always accepted, and no other is.
+  claim succeeds
+    == ((every entry in entries { language.is_valid(entry) }) and not has_root_twice(entries))
+
+  // A refusal names a root, and a fault that its entry really has.
+  claim if fails error {
+    any at, entry in entries {
+      entry.root == error.root
+        and if error.fault is :duplicate_root {
+          any earlier in entries[..at] { earlier.root == entry.root }
+        } else {
+          language.is_fault(error.fault, entry)
+        }
+    }
+  }
+
+  // The dictionary has its grammar, and just the entries that it was given.
+  claim if succeeds { identical(result.grammar, language) }
+  claim if succeeds {
+    every entry in entries { result.entry_for(entry.root) == entry }
+  }
+
+  claim if succeeds {
+    every _, listing in result.listings { entries.has(listing.entry) }
+  }
+
   var listings = Map<Text, Listing>()
-  for entry in entries {
+  for at, entry in entries {
+    // The listings are those of the entries so far, which are all valid.
+    invariant every root, listing in listings {
+      listing.entry.root == root
+        and grammar.is_listing(listing)
+        and entries[..at].has(listing.entry)
+    }
+
+    invariant every done in entries[..at] {
+      grammar.is_valid(done) and listings.get(done.root)?.entry == done
+    }
+
+    invariant not has_root_twice(entries[..at])
+
     root = entry.root
     if listings.has(root) { fail DictionaryError { root, fault: :duplicate_root } }
     listings[root] = grammar.listing_for(entry) catch fault { fail DictionaryError { root, fault } }
@@ -92,6 +138,10 @@ pub fn Dictionary.new(take grammar: Grammar, entries: [DictionaryEntry]) -> Dict
 }
 
 fn Grammar.listing_for(self, entry: DictionaryEntry) -> Listing fails EntryFault {
+  claim succeeds == @is_valid(entry)
+  claim if succeeds { result.entry == entry and @is_listing(result) }
+  claim if fails fault { @is_fault(fault, entry) }
+
   if entry.root.is_empty() { fail :empty_root }
   if entry.takes is some(taken) { @check_names(taken) }
   for combination in entry.forbidden {
@@ -100,8 +150,13 @@ fn Grammar.listing_for(self, entry: DictionaryEntry) -> Listing fails EntryFault
   }
 
   var spellings = Map<List<Text>, Text>()
-  for form in entry.irregular {
+  for at, form in entry.irregular {
+    invariant every done in entry.irregular[..at] { @is_valid_form(done, entry) }
+    invariant not has_form_twice(entry.irregular[..at])
+    invariant @are_spellings_of(spellings, entry.irregular[..at])
+
     names = @check_form(form, entry)
+    proof spelling_is_added(self, spellings, entry.irregular, at, names)
     if spellings.has(names) { fail :duplicate_form(names) }
     spellings[names] = form.spelling
   }
@@ -112,6 +167,13 @@ fn Grammar.listing_for(self, entry: DictionaryEntry) -> Listing fails EntryFault
 // Returns the form's affixes in layer order.
 fn Grammar.check_form(self, form: IrregularForm, entry: DictionaryEntry) -> List<Text>
     fails EntryFault {
+  claim succeeds == @is_valid_form(form, entry)
+  claim if succeeds {
+    @is_layer_order(result) and is_permutation(result, form.affixes)
+  }
+
+  claim if fails fault { @is_form_fault(fault, form, entry) }
+
   if form.affixes.is_empty() { fail :no_affixes }
   if form.spelling.is_empty() { fail :empty_spelling }
 
@@ -122,6 +184,11 @@ fn Grammar.check_form(self, form: IrregularForm, entry: DictionaryEntry) -> List
 }
 
 fn Grammar.check_names(self, names: [Text]) fails EntryFault {
+  claim succeeds == @has_all(names)
+  claim if fails fault {
+    fault is :unknown_affix(name) and names.has(name) and @layer_of(name) is none
+  }
+
   for name in names {
     if position_of(@entries, name) is none { fail :unknown_affix(name) }
   }
@@ -186,15 +253,135 @@ fn Dictionary.confirms(self, guess: Analysis, word: Str) -> Bool {
 
 // Returns the names from the root outward, if the grammar lets them go together.
 fn Grammar.in_layer_order(self, names: [Text]) -> List<Text> fails BuildError {
+  claim if succeeds {
+    @is_layer_order(result) and is_permutation(result, names) and not @is_forbidden(names)
+  }
+
+  claim every ordered: List<Text> {
+    if @is_layer_order(ordered) and is_permutation(ordered, names) and not @is_forbidden(names) {
+      succeeds and result == ordered
+    }
+  }
+
+  claim if fails error { @is_bad_choice(error, names) }
+
   @choose(names).map(position => @entries[position].affix.name)
 }
 
 fn DictionaryEntry.check_choice(self, names: [Text]) fails RootError {
+  claim succeeds == @allows(names)
+  claim if fails error { @is_bad_choice(error, names) }
+
   if @takes is some(taken) and names.first_where(name => not taken.has(name)) is some(extra) {
     fail :not_taken(extra)
   }
 
   for combination in @forbidden {
     if combination.all(name => names.has(name)) { fail :forbidden_for_root(combination) }
+  }
+}
+
+// The claims are written in terms of these definitions.
+
+spec fn Dictionary.entry_for(self, root: Str) -> DictionaryEntry? { @listings.get(root)?.entry }
+
+// Whether the root takes each of the affixes, and they have no combination that its entry forbids.
+spec fn DictionaryEntry.allows(self, names: [Text]) -> Bool {
+  (if @takes is some(taken) {
+    every name in names { taken.has(name) }
+  })
+    and not any combination in @forbidden {
+      every name in combination { names.has(name) }
+    }
+}
+
+// Whether the error truly says why the entry doesn't allow these affixes.
+spec fn DictionaryEntry.is_bad_choice(self, error: RootError, names: [Text]) -> Bool {
+  match error {
+    :not_taken(name) => names.has(name) and @takes is some(taken) and not taken.has(name)
+    :forbidden_for_root(combination) => @forbidden.has(combination)
+      and every name in combination { names.has(name) }
+    :unknown_root(_) => false
+  }
+}
+
+// The spelling of the irregular form that has just these affixes, if there is one.
+spec fn spelling_in(forms: [IrregularForm], names: [Text]) -> Text? {
+  forms[try forms.find_where(form => is_permutation(names, form.affixes))].spelling
+}
+
+// Whether each name is that of an affix, in a later layer than the one before it.
+spec fn Grammar.is_layer_order(self, names: [Text]) -> Bool {
+  opaque
+
+  any positions: List<Int> { @is_in_order(positions) and @names_at(positions) == names }
+}
+
+spec fn Grammar.has_all(self, names: [Text]) -> Bool {
+  every name in names { @layer_of(name) is not none }
+}
+
+spec fn Grammar.is_valid(self, entry: DictionaryEntry) -> Bool {
+  entry.root != ""
+    and (if entry.takes is some(taken) { @has_all(taken) })
+    and (every combination in entry.forbidden { combination.size > 0 and @has_all(combination) })
+    and (every form in entry.irregular { @is_valid_form(form, entry) })
+    and not has_form_twice(entry.irregular)
+}
+
+spec fn Grammar.is_valid_form(self, form: IrregularForm, entry: DictionaryEntry) -> Bool {
+  form.affixes.size > 0
+    and form.spelling != ""
+    and @has_all(form.affixes)
+    and not @is_forbidden(form.affixes)
+    and entry.allows(form.affixes)
+    and any names: List<Text> {
+      @is_layer_order(names) and is_permutation(names, form.affixes)
+    }
+}
+
+spec fn has_root_twice(entries: [DictionaryEntry]) -> Bool {
+  any j in 0..entries.size {
+    any i in 0..j { entries[i].root == entries[j].root }
+  }
+}
+
+spec fn has_form_twice(forms: [IrregularForm]) -> Bool {
+  any j in 0..forms.size {
+    any i in 0..j { is_permutation(forms[i].affixes, forms[j].affixes) }
+  }
+}
+
+// Whether the entry, taken by itself, has this fault.
+spec fn Grammar.is_fault(self, fault: EntryFault, entry: DictionaryEntry) -> Bool {
+  (any form in entry.irregular { @is_form_fault(fault, form, entry) }) or match fault {
+    :empty_root => entry.root == ""
+    :unknown_affix(name) => @layer_of(name) is none
+      and ((entry.takes is some(taken) and taken.has(name))
+        or any combination in entry.forbidden { combination.has(name) })
+    :empty_combination => any combination in entry.forbidden { combination.is_empty() }
+    :duplicate_form(names) => any j in 0..entry.irregular.size {
+      any i in 0..j {
+        is_permutation(names, entry.irregular[i].affixes)
+          and is_permutation(names, entry.irregular[j].affixes)
+      }
+    }
+    else => false
+  }
+}
+
+spec fn Grammar.is_form_fault(
+  self,
+  fault: EntryFault,
+  form: IrregularForm,
+  entry: DictionaryEntry,
+) -> Bool {
+  match fault {
+    :no_affixes => form.affixes.is_empty()
+    :empty_spelling => form.spelling == ""
+    :unknown_affix(name) => form.affixes.has(name) and @layer_of(name) is none
+    :form_against_grammar(reason) => @is_bad_choice(reason, form.affixes)
+    :form_against_entry(reason) => entry.is_bad_choice(reason, form.affixes)
+    else => false
   }
 }
