@@ -5,7 +5,13 @@ pub module
 
 must not panic
 
-part dictionary, laws, search, proofs/dictionary_steps, proofs/grammar_steps, proofs/search_steps
+part dictionary
+part dictionary_words
+part laws
+part search
+part proofs/dictionary_steps
+part proofs/grammar_steps
+part proofs/search_steps
 
 import ./affix
 import ./form
