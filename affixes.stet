@@ -170,6 +170,9 @@ pub fn Grammar.build(self, root: Str, affixes: [Text]) -> Text fails BuildError 
     if @makes(root, affixes, text) { succeeds and result == text }
   }
 
+  // No other word is ever made.
+  claim if succeeds { @makes(root, affixes, result) }
+
   // A refusal names a fault that's really there.
   claim if fails error {
     match error {

@@ -6,18 +6,74 @@ part of affixes
 // Adds the named affixes to a root, if its entry allows them. The irregular form that has the most
 // of the innermost ones stands for those, and the grammar adds the rest.
 pub fn Dictionary.build(self, root: Str, affixes: [Text]) -> Text fails BuildError | RootError {
+  claim terminates
+
+  // A word never has an affix that its root doesn't take, or a forbidden combination.
+  claim if succeeds {
+    @entry_for(root) is some(entry) and entry.allows(affixes) and not @grammar.is_forbidden(affixes)
+  }
+
+  // Just the words that the entry describes are built, in whatever order the affixes are named.
+  claim if succeeds {
+    any names: List<Text> {
+      is_permutation(names, affixes) and @makes(root, names, result)
+    }
+  }
+
+  claim every names: List<Text> {
+    every text: Text {
+      if is_permutation(names, affixes) and @makes(root, names, text) {
+        succeeds and result == text
+      }
+    }
+  }
+
+  // A refusal names a fault that's really there.
+  claim if fails RootError(error) {
+    if @entry_for(root) is some(entry) {
+      entry.is_bad_choice(error, affixes)
+    } else {
+      error == :unknown_root(root)
+    }
+  }
+
+  claim if fails BuildError(error) {
+    match error {
+      :empty_root => root == ""
+      :does_not_fit(name) => @entry_for(root) is some(entry)
+        and @grammar.in_layer_order(affixes) returns names
+        and @grammar.choose(names[entry.covered_in(names)..]) returns rest
+        and @grammar.is_misfit(name, rest, entry.stem_in(names).char_list())
+      else => @grammar.is_bad_choice(error, affixes)
+    }
+  }
+
   if root.is_empty() { fail BuildError.empty_root }
 
   listing = @listings.get(root) else fail RootError.unknown_root(root)
   names = @grammar.in_layer_order(affixes)
   listing.entry.check_choice(names)
   (stem, covered) = listing.stem_for(names)
-  @grammar.build(stem, names[covered..])
+  proof stem_is_found(@grammar, listing, names, stem, covered)
+  proof parts_are_in_layer_order(@grammar, names, covered)
+  word = @grammar.build(stem, names[covered..])
+  prove not @grammar.is_forbidden(names)
+  prove @grammar.makes(listing.entry.stem_in(names), names[listing.entry.covered_in(names)..], word)
+  prove @makes(root, names, word)
+  word
 }
 
 // Returns the spelling to start from, and how many of the innermost affixes it already has.
 fn Listing.stem_for(self, names: [Text]) -> (Str, Size) {
   from self
+  claim result.1 <= names.size
+  claim if result.1 == 0 {
+    result.0 == @entry.root
+  } else {
+    @spellings.get(names[..result.1]) == result.0
+  }
+
+  claim every more in result.1 + 1..=names.size { not @spellings.has(names[..more]) }
 
   for covered in reverse 1..names.size + 1 {
     if @spellings.get(names[..covered]) is some(spelling) { return (spelling, covered) }
@@ -47,4 +103,30 @@ fn Dictionary.confirms(self, guess: Analysis, word: Str) -> Bool {
   names = @grammar.in_layer_order(guess.affixes) catch _ { return false }
   built = @build(guess.root, names) catch _ { return false }
   names == guess.affixes and built == word
+}
+
+// The claims are written in terms of these definitions.
+
+// Whether the affixes are in layer order, may go together on the root, and make `word` of it.
+spec fn Dictionary.makes(self, root: Str, names: [Text], word: Str) -> Bool {
+  @entry_for(root) is some(entry)
+    and @grammar.is_layer_order(names)
+    and not @grammar.is_forbidden(names)
+    and entry.allows(names)
+    and @grammar.makes(entry.stem_in(names), names[entry.covered_in(names)..], word)
+}
+
+// The most of the innermost affixes that an irregular form has, which is 0 if no form applies.
+spec fn DictionaryEntry.covered_in(self, names: [Text]) -> Int {
+  claim 0 <= result <= names.size
+  claim result == 0 or spelling_in(@irregular, names[..result]) is not none
+  claim every more in result + 1..=names.size { spelling_in(@irregular, names[..more]) is none }
+
+  if names.is_empty() or spelling_in(@irregular, names) is not none { return names.size }
+  @covered_in(names[..names.size - 1])
+}
+
+// The spelling of that form, or else the root.
+spec fn DictionaryEntry.stem_in(self, names: [Text]) -> Text {
+  spelling_in(@irregular, names[..@covered_in(names)]) else @root
 }

@@ -63,3 +63,38 @@ proof fn spelling_is_added(
     layer_order_is_unique(grammar, other, names)
   }
 }
+
+// Affixes that are in layer order can be parted anywhere, and both parts still are.
+proof fn parts_are_in_layer_order(grammar: Grammar, names: [Text], at: Int) {
+  require grammar.is_layer_order(names), 0 <= at <= names.size
+  claim grammar.is_layer_order(names[..at]) and grammar.is_layer_order(names[at..])
+
+  prove every positions: List<Int> {
+    if grammar.is_in_order(positions) and grammar.names_at(positions) == names {
+      grammar.is_layer_order(names[..at]) and grammar.is_layer_order(names[at..])
+    }
+  } by {
+    prove grammar.is_in_order(positions[..at]) and grammar.names_at(positions[..at]) == names[..at]
+    prove grammar.is_in_order(positions[at..]) and grammar.names_at(positions[at..]) == names[at..]
+  }
+}
+
+// The longest key of a listing's spellings that begins the affixes is that of the form that wins.
+proof fn stem_is_found(grammar: Grammar, listing: Listing, names: [Text], stem: Str, covered: Int) {
+  require grammar.is_listing(listing), grammar.is_layer_order(names), 0 <= covered <= names.size
+  require if covered == 0 {
+    stem == listing.entry.root
+  } else {
+    listing.spellings.get(names[..covered]) == stem
+  }
+
+  require every more in covered + 1..=names.size { not listing.spellings.has(names[..more]) }
+  claim covered == listing.entry.covered_in(names)
+  claim stem == listing.entry.stem_in(names) and stem != ""
+
+  prove every size in 0..=names.size {
+    listing.spellings.get(names[..size]) == spelling_in(listing.entry.irregular, names[..size])
+  } by {
+    parts_are_in_layer_order(grammar, names, size)
+  }
+}
