@@ -30,6 +30,13 @@ pub type Dictionary {
     listing.entry.root == root and @grammar.is_listing(listing)
   }
 
+  // A search can find every root and irregular form.
+  claim every root, listing in @listings {
+    @stems.has(root) and every affixes, spelling in listing.spellings {
+      @stems.has(spelling) and has_origin(@origins, spelling, Analysis { root, affixes })
+    }
+  }
+
 // An entry that has been checked, and its irregular spellings by their affixes in layer order.
 type Listing { entry: DictionaryEntry, spellings: Map<List<Text>, Text> }
 
@@ -194,6 +201,12 @@ fn Grammar.check_names(self, names: [Text]) fails EntryFault {
 }
 
 fn origins_in(listings: Map<Text, Listing>) -> Map<Text, List<Analysis>> {
+  claim every root, listing in listings {
+    every affixes, spelling in listing.spellings {
+      has_origin(result, spelling, Analysis { root, affixes })
+    }
+  }
+
   var origins = Map<Text, List<Analysis>>()
   for root, listing in listings {
     for affixes, spelling in listing.spellings {

@@ -84,15 +84,96 @@ fn Listing.stem_for(self, names: [Text]) -> (Str, Size) {
 
 // Returns every way to build `word` with this dictionary, in the order of `Grammar.analyze`.
 pub fn Dictionary.analyze(self, word: Str) -> List<Analysis> {
-  guesses = @grammar.analyze(word, @stems).flat_map(outer => @guesses(outer))
-  in_fixed_order(guesses.filter(guess => @confirms(guess, word)))
+  claim terminates
+
+  // Every analysis rebuilds the word exactly, and no way to build the word is missed.
+  claim every analysis in result { @build(analysis.root, analysis.affixes) == word }
+  claim every root: Text {
+    every affixes: List<Text> {
+      if @build(root, affixes) returns built and built == word {
+        any analysis in result {
+          analysis.root == root and is_permutation(analysis.affixes, affixes)
+        }
+      }
+    }
+  }
+
+  // None has an affix that its root doesn't take, a forbidden combination, or affixes out of order.
+  claim every analysis in result {
+    @entry_for(analysis.root) is some(entry)
+      and entry.allows(analysis.affixes)
+      and not @grammar.is_forbidden(analysis.affixes)
+      and @grammar.is_layer_order(analysis.affixes)
+  }
+
+  // The entries and the grammar alone decide what's returned, and in what order.
+  claim every analysis: Analysis {
+    result.has(analysis) == @makes(analysis.root, analysis.affixes, word)
+  }
+
+  claim every i in 1..result.size { comes_before(result[i - 1], result[i]) }
+
+  found = @grammar.analyze(word, @stems)
+  guesses = found.flat_map(outer => @guesses(outer))
+  prove every outer: Analysis {
+    if @stems.has(outer.root) and @grammar.is_possible(outer, word.char_list()) { found.has(outer) }
+  }
+
+  prove every outer in found {
+    every analysis: Analysis {
+      if @is_read_from(analysis, outer) { guesses.has(analysis) }
+    }
+  }
+
+  prove every analysis: Analysis {
+    if @makes(analysis.root, analysis.affixes, word) { guesses.has(analysis) }
+  } by {
+    analysis_has_stem(self, analysis, word)
+  }
+
+  confirmed = guesses.filter(guess => @confirms(guess, word))
+  prove every analysis: Analysis {
+    confirmed.has(analysis) == @makes(analysis.root, analysis.affixes, word)
+  }
+
+  prove every root: Text {
+    every names: List<Text> {
+      if @makes(root, names, word) { confirmed.has(Analysis { root, affixes: names }) }
+    }
+  }
+
+  in_fixed_order(confirmed)
 }
 
 // Returns the words to index or search for in place of `word`, as `Grammar.roots_of` does.
-pub fn Dictionary.roots_of(self, word: Str) -> List<Text> { roots_or_word(@analyze(word), word) }
+pub fn Dictionary.roots_of(self, word: Str) -> List<Text> {
+  spec analyses = @analyze(word)
+
+  claim terminates
+
+  // This lets a proof that calls `roots_of` use the claims of `analyze`.
+  claim @analyze(word) returns _
+
+  // An unknown word stays whole, and a known one gives just the roots that fit, in their order.
+  claim if analyses.is_empty() {
+    result == [word]
+  } else {
+    (every analysis in analyses { result.has(analysis.root) }) and every root in result {
+      any analysis in analyses { analysis.root == root }
+    }
+  }
+
+  claim is_ranked(result, analyses)
+
+  roots_or_word(@analyze(word), word)
+}
 
 // Reads the stem that the grammar found as a root, and as each irregular form that's spelled so.
 fn Dictionary.guesses(self, outer: Analysis) -> List<Analysis> {
+  claim every analysis: Analysis {
+    if @is_read_from(analysis, outer) { result.has(analysis) }
+  }
+
   origins = @origins.get(outer.root) else return [outer]
   [outer] + origins.map(inner => Analysis { ..inner, affixes: inner.affixes + outer.affixes })
 }
@@ -100,6 +181,18 @@ fn Dictionary.guesses(self, outer: Analysis) -> List<Analysis> {
 // Whether the guess is in layer order and builds the word. Asking `build` keeps an entry's rules in
 // one place, and drops a regular spelling that an irregular one replaces.
 fn Dictionary.confirms(self, guess: Analysis, word: Str) -> Bool {
+  claim result == @makes(guess.root, guess.affixes, word)
+
+  prove every other: List<Text> {
+    if @grammar.is_layer_order(other)
+        and @grammar.is_layer_order(guess.affixes)
+        and is_permutation(other, guess.affixes) {
+      other == guess.affixes
+    }
+  } by {
+    layer_order_is_unique(@grammar, other, guess.affixes)
+  }
+
   names = @grammar.in_layer_order(guess.affixes) catch _ { return false }
   built = @build(guess.root, names) catch _ { return false }
   names == guess.affixes and built == word

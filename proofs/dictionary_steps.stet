@@ -98,3 +98,77 @@ proof fn stem_is_found(grammar: Grammar, listing: Listing, names: [Text], stem: 
     parts_are_in_layer_order(grammar, names, size)
   }
 }
+
+spec fn has_origin(origins: Map<Text, List<Analysis>>, spelling: Text, origin: Analysis) -> Bool {
+  origins.get(spelling) is some(listed) and listed.has(origin)
+}
+
+// Whether `analysis` is `outer`, or has an irregular form in place of the stem that `outer` has.
+spec fn Dictionary.is_read_from(self, analysis: Analysis, outer: Analysis) -> Bool {
+  opaque
+
+  analysis == outer
+    or (@origins.get(outer.root) is some(origins) and any inner in origins {
+      analysis.root == inner.root and analysis.affixes == inner.affixes + outer.affixes
+    })
+}
+
+// The analyses that a grammar allows are those that make the word, with their affixes in order.
+proof fn possible_is_made(grammar: Grammar, analysis: Analysis, word: Str) {
+  claim grammar.is_possible(analysis, word.char_list())
+    == (grammar.is_layer_order(analysis.affixes)
+      and grammar.makes(analysis.root, analysis.affixes, word))
+
+  letters = word.char_list()
+  prove every candidate: Candidate {
+    if grammar.leads_to(candidate, letters) and grammar.is_analysis_of(analysis, candidate) {
+      grammar.is_layer_order(analysis.affixes)
+        and grammar.makes(analysis.root, analysis.affixes, word)
+    }
+  } by {
+    candidate_rebuilds(grammar, candidate, analysis, word, letters)
+  }
+
+  prove every candidate: Candidate {
+    if grammar.is_layer_order(analysis.affixes)
+        and grammar.is_in_order(candidate.removed)
+        and is_permutation(grammar.names_at(candidate.removed), analysis.affixes)
+        and grammar.derive(candidate.removed, candidate.stem) is some(derived)
+        and spells(derived, word) {
+      grammar.leads_to(candidate, letters)
+        and analysis.affixes == grammar.names_at(candidate.removed)
+    }
+  } by {
+    layer_order_is_unique(grammar, grammar.names_at(candidate.removed), analysis.affixes)
+  }
+}
+
+// Each way to build a word with a dictionary is read from a stem that its grammar finds.
+proof fn analysis_has_stem(dictionary: Dictionary, analysis: Analysis, word: Str) {
+  require dictionary.makes(analysis.root, analysis.affixes, word)
+  claim any outer: Analysis {
+    dictionary.stems.has(outer.root)
+      and dictionary.grammar.is_possible(outer, word.char_list())
+      and dictionary.is_read_from(analysis, outer)
+  }
+
+  if dictionary.listings.get(analysis.root) is some(listing) {
+    covered = listing.entry.covered_in(analysis.affixes)
+    outer = Analysis {
+      root: listing.entry.stem_in(analysis.affixes),
+      affixes: analysis.affixes[covered..],
+    }
+
+    parts_are_in_layer_order(dictionary.grammar, analysis.affixes, covered)
+    possible_is_made(dictionary.grammar, outer, word)
+    prove dictionary.grammar.is_listing(listing)
+    prove if covered == 0 {
+      outer == analysis
+    } else {
+      listing.spellings.get(analysis.affixes[..covered]) == outer.root
+    }
+
+    prove dictionary.stems.has(outer.root)
+    prove dictionary.is_read_from(analysis, outer)
+  }
+}
