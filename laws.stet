@@ -60,3 +60,136 @@ pub proof fn order_of_roots_is_ignored(
     }
   }
 }
+
+// Whatever an entry takes or forbids, its root alone is a word.
+pub proof fn bare_root_is_a_word(dictionary: Dictionary, root: Text) {
+  require dictionary.entry_for(root) is not none
+  claim dictionary.build(root, []) == root
+
+  if dictionary.listings.get(root) is some(listing) {
+    prove dictionary.grammar.is_listing(listing)
+    bare_root_is_possible(dictionary.grammar, root)
+    possible_is_made(dictionary.grammar, Analysis { root, affixes: [] }, root)
+    prove listing.entry.stem_in([]) == root
+    prove dictionary.makes(root, [], root)
+  }
+}
+
+// No irregular form is lost. With just its affixes, the root is always spelled as it was declared.
+pub proof fn irregular_form_is_built(
+  dictionary: Dictionary,
+  entry: DictionaryEntry,
+  form: IrregularForm,
+) {
+  require dictionary.entry_for(entry.root) == entry, entry.irregular.has(form)
+  claim dictionary.build(entry.root, form.affixes) == form.spelling
+
+  grammar = dictionary.grammar
+  prove grammar.is_valid(entry) and grammar.is_valid_form(form, entry)
+  bare_root_is_possible(grammar, form.spelling)
+  possible_is_made(grammar, Analysis { root: form.spelling, affixes: [] }, form.spelling)
+  prove every names: List<Text> {
+    if grammar.is_layer_order(names) and is_permutation(names, form.affixes) {
+      dictionary.makes(entry.root, names, form.spelling)
+    }
+  } by {
+    form_has_its_spelling(entry.irregular, form, names)
+    prove every name in names { form.affixes.has(name) }
+    prove entry.allows(names) and not grammar.is_forbidden(names)
+    prove entry.covered_in(names) == names.size and entry.stem_in(names) == form.spelling
+  }
+}
+
+// The same word gives the same answers in the same order, however the entries were listed.
+pub proof fn order_of_entries_is_ignored(
+  grammar: Grammar,
+  entries: List<DictionaryEntry>,
+  relisted: List<DictionaryEntry>,
+  word: Text,
+) {
+  require is_permutation(entries, relisted)
+  claim if Dictionary(grammar, entries) returns first
+      and Dictionary(grammar, relisted) returns second {
+    (if first.analyze(word) returns analyses and second.analyze(word) returns others {
+      analyses == others
+    })
+      and if first.roots_of(word) returns found and second.roots_of(word) returns refound {
+        found == refound
+      }
+  }
+
+  if Dictionary(grammar, entries) returns first
+      and Dictionary(grammar, relisted) returns second
+      and first.analyze(word) returns analyses
+      and second.analyze(word) returns others {
+    prove every root: Text { first.entry_for(root) == second.entry_for(root) }
+    prove every analysis: Analysis {
+      first.makes(analysis.root, analysis.affixes, word)
+        == second.makes(analysis.root, analysis.affixes, word)
+    }
+
+    analyses_have_one_order(analyses, others)
+    if first.roots_of(word) returns found and second.roots_of(word) returns refound {
+      roots_have_one_order(found, refound, analyses)
+    }
+  }
+}
+
+// A dictionary whose entries have only roots takes words apart as a plain list of them does.
+pub proof fn plain_entries_search_as_a_list(dictionary: Dictionary, roots: Set<Text>, word: Text) {
+  require every root: Text {
+    dictionary.entry_for(root) == if roots.has(root) { DictionaryEntry { root } } else { none }
+  }
+
+  claim if dictionary.analyze(word) returns analyses
+      and dictionary.grammar.analyze(word, roots) returns others {
+    analyses == others
+  }
+
+  claim if dictionary.roots_of(word) returns found
+      and dictionary.grammar.roots_of(word, roots) returns others {
+    found == others
+  }
+
+  if dictionary.analyze(word) returns analyses
+      and dictionary.grammar.analyze(word, roots) returns others {
+    prove every analysis: Analysis { analyses.has(analysis) == others.has(analysis) } by {
+      possible_is_made(dictionary.grammar, analysis, word)
+      prove DictionaryEntry { root: analysis.root }.covered_in(analysis.affixes) == 0
+    }
+
+    analyses_have_one_order(analyses, others)
+    if dictionary.roots_of(word) returns found
+        and dictionary.grammar.roots_of(word, roots) returns refound {
+      roots_have_one_order(found, refound, analyses)
+    }
+  }
+}
+
+// An entry that has only a root builds just the words that the grammar does.
+pub proof fn plain_entry_builds_by_rule(dictionary: Dictionary, root: Text, affixes: List<Text>) {
+  require dictionary.entry_for(root) == DictionaryEntry { root }
+  claim if dictionary.build(root, affixes) returns word {
+    dictionary.grammar.build(root, affixes) == word
+  }
+
+  claim if dictionary.grammar.build(root, affixes) returns word {
+    dictionary.build(root, affixes) == word
+  }
+
+  grammar = dictionary.grammar
+  prove every names: List<Text> { DictionaryEntry { root }.covered_in(names) == 0 }
+  prove every names: List<Text> {
+    every word: Text {
+      if is_permutation(names, affixes) {
+        grammar.makes(root, names, word) == grammar.makes(root, affixes, word)
+      }
+    }
+  }
+
+  if grammar.build(root, affixes) returns word and grammar.choose(affixes) returns chosen {
+    names = grammar.names_at(chosen)
+    prove grammar.is_layer_order(names) and is_permutation(names, affixes)
+    prove dictionary.makes(root, names, word)
+  }
+}

@@ -172,3 +172,15 @@ proof fn analysis_has_stem(dictionary: Dictionary, analysis: Analysis, word: Str
     prove dictionary.is_read_from(analysis, outer)
   }
 }
+
+// If no two forms have the same affixes, a form's affixes in any order give its own spelling.
+proof fn form_has_its_spelling(forms: [IrregularForm], form: IrregularForm, names: [Text]) {
+  require not has_form_twice(forms), forms.has(form), is_permutation(names, form.affixes)
+  claim spelling_in(forms, names) == form.spelling
+
+  if forms.find(form) is some(own)
+      and forms.find_where(each => is_permutation(names, each.affixes)) is some(first) {
+    prove is_permutation(forms[first].affixes, forms[own].affixes)
+    prove first == own
+  }
+}
