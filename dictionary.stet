@@ -157,6 +157,7 @@ fn Grammar.listing_for(self, entry: DictionaryEntry) -> Listing fails EntryFault
 
   var spellings = Map<List<Text>, Text>()
   for at, form in entry.irregular {
+    // The forms so far are valid and distinct, and `spellings` has just theirs.
     invariant every done in entry.irregular[..at] { @is_valid_form(done, entry) }
     invariant not has_form_twice(entry.irregular[..at])
     invariant @are_spellings_of(spellings, entry.irregular[..at])

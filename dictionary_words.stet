@@ -55,10 +55,8 @@ pub fn Dictionary.build(self, root: Str, affixes: [Text]) -> Text fails BuildErr
   listing.entry.check_choice(names)
   (stem, covered) = listing.stem_for(names)
   proof stem_is_found(@grammar, listing, names, stem, covered)
-  proof parts_are_in_layer_order(@grammar, names, covered)
   word = @grammar.build(stem, names[covered..])
   prove not @grammar.is_forbidden(names)
-  prove @grammar.makes(listing.entry.stem_in(names), names[listing.entry.covered_in(names)..], word)
   prove @makes(root, names, word)
   word
 }
@@ -115,9 +113,6 @@ pub fn Dictionary.analyze(self, word: Str) -> List<Analysis> {
 
   found = @grammar.analyze(word, @stems)
   guesses = found.flat_map(outer => @guesses(outer))
-  prove every outer: Analysis {
-    if @stems.has(outer.root) and @grammar.is_possible(outer, word.char_list()) { found.has(outer) }
-  }
 
   prove every outer in found {
     every analysis: Analysis {
@@ -182,16 +177,6 @@ fn Dictionary.guesses(self, outer: Analysis) -> List<Analysis> {
 // one place, and drops a regular spelling that an irregular one replaces.
 fn Dictionary.confirms(self, guess: Analysis, word: Str) -> Bool {
   claim result == @makes(guess.root, guess.affixes, word)
-
-  prove every other: List<Text> {
-    if @grammar.is_layer_order(other)
-        and @grammar.is_layer_order(guess.affixes)
-        and is_permutation(other, guess.affixes) {
-      other == guess.affixes
-    }
-  } by {
-    layer_order_is_unique(@grammar, other, guess.affixes)
-  }
 
   names = @grammar.in_layer_order(guess.affixes) catch _ { return false }
   built = @build(guess.root, names) catch _ { return false }

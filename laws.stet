@@ -54,10 +54,6 @@ pub proof fn order_of_roots_is_ignored(
   if grammar.analyze(word, roots) returns analyses
       and grammar.analyze(word, relisted) returns others {
     analyses_have_one_order(analyses, others)
-    if grammar.roots_of(word, roots) returns found
-        and grammar.roots_of(word, relisted) returns refound {
-      roots_have_one_order(found, refound, analyses)
-    }
   }
 }
 
@@ -96,7 +92,6 @@ pub proof fn irregular_form_is_built(
     form_has_its_spelling(entry.irregular, form, names)
     prove every name in names { form.affixes.has(name) }
     prove entry.allows(names) and not grammar.is_forbidden(names)
-    prove entry.covered_in(names) == names.size and entry.stem_in(names) == form.spelling
   }
 }
 
@@ -129,9 +124,6 @@ pub proof fn order_of_entries_is_ignored(
     }
 
     analyses_have_one_order(analyses, others)
-    if first.roots_of(word) returns found and second.roots_of(word) returns refound {
-      roots_have_one_order(found, refound, analyses)
-    }
   }
 }
 
@@ -155,14 +147,9 @@ pub proof fn plain_entries_search_as_a_list(dictionary: Dictionary, roots: Set<T
       and dictionary.grammar.analyze(word, roots) returns others {
     prove every analysis: Analysis { analyses.has(analysis) == others.has(analysis) } by {
       possible_is_made(dictionary.grammar, analysis, word)
-      prove DictionaryEntry { root: analysis.root }.covered_in(analysis.affixes) == 0
     }
 
     analyses_have_one_order(analyses, others)
-    if dictionary.roots_of(word) returns found
-        and dictionary.grammar.roots_of(word, roots) returns refound {
-      roots_have_one_order(found, refound, analyses)
-    }
   }
 }
 
@@ -178,7 +165,6 @@ pub proof fn plain_entry_builds_by_rule(dictionary: Dictionary, root: Text, affi
   }
 
   grammar = dictionary.grammar
-  prove every names: List<Text> { DictionaryEntry { root }.covered_in(names) == 0 }
   prove every names: List<Text> {
     every word: Text {
       if is_permutation(names, affixes) {
@@ -189,7 +175,6 @@ pub proof fn plain_entry_builds_by_rule(dictionary: Dictionary, root: Text, affi
 
   if grammar.build(root, affixes) returns word and grammar.choose(affixes) returns chosen {
     names = grammar.names_at(chosen)
-    prove grammar.is_layer_order(names) and is_permutation(names, affixes)
     prove dictionary.makes(root, names, word)
   }
 }

@@ -120,14 +120,6 @@ proof fn possible_is_made(grammar: Grammar, analysis: Analysis, word: Str) {
       and grammar.makes(analysis.root, analysis.affixes, word))
 
   letters = word.char_list()
-  prove every candidate: Candidate {
-    if grammar.leads_to(candidate, letters) and grammar.is_analysis_of(analysis, candidate) {
-      grammar.is_layer_order(analysis.affixes)
-        and grammar.makes(analysis.root, analysis.affixes, word)
-    }
-  } by {
-    candidate_rebuilds(grammar, candidate, analysis, word, letters)
-  }
 
   prove every candidate: Candidate {
     if grammar.is_layer_order(analysis.affixes)
@@ -168,7 +160,6 @@ proof fn analysis_has_stem(dictionary: Dictionary, analysis: Analysis, word: Str
       listing.spellings.get(analysis.affixes[..covered]) == outer.root
     }
 
-    prove dictionary.stems.has(outer.root)
     prove dictionary.is_read_from(analysis, outer)
   }
 }
@@ -177,10 +168,4 @@ proof fn analysis_has_stem(dictionary: Dictionary, analysis: Analysis, word: Str
 proof fn form_has_its_spelling(forms: [IrregularForm], form: IrregularForm, names: [Text]) {
   require not has_form_twice(forms), forms.has(form), is_permutation(names, form.affixes)
   claim spelling_in(forms, names) == form.spelling
-
-  if forms.find(form) is some(own)
-      and forms.find_where(each => is_permutation(names, each.affixes)) is some(first) {
-    prove is_permutation(forms[first].affixes, forms[own].affixes)
-    prove first == own
-  }
 }

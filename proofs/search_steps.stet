@@ -181,16 +181,3 @@ proof fn analyses_have_one_order(a: [Analysis], b: [Analysis]) {
 
   same_members_sorted(a, b, comes_before)
 }
-
-proof fn roots_have_one_order(a: [Text], b: [Text], analyses: [Analysis]) {
-  require is_ranked(a, analyses), is_ranked(b, analyses)
-  require every root in a { b.has(root) }
-  require every root in b { a.has(root) }
-  claim a == b
-
-  same_members_sorted(
-    a,
-    b,
-    (x, y) => (fewest_affixes(x, analyses), x) < (fewest_affixes(y, analyses), y),
-  )
-}
