@@ -111,7 +111,8 @@ fn roots_or_word(analyses: [Analysis], word: Str) -> List<Text> {
 
   claim is_ranked(result, analyses)
 
-  var found = List<Text>()
+  // Any number of roots may share an irregular spelling, so `found` may be too long to search.
+  var found = List<Text>(), seen = Set<Str>()
   for at, analysis in analyses {
     // `found` has just the roots of the analyses so far, already in their order.
     invariant every earlier in analyses[..at] { found.has(earlier.root) }
@@ -120,9 +121,10 @@ fn roots_or_word(analyses: [Analysis], word: Str) -> List<Text> {
     }
 
     invariant is_ranked(found, analyses)
+    invariant every root: Text { seen.has(root) == found.has(root) }
 
     proof new_root_ranks_last(found, analyses, at)
-    found.push_unique(analysis.root)
+    if seen.add(analysis.root) { found.push(analysis.root) }
   }
 
   if found.is_empty() { [word] } else { found }

@@ -12,10 +12,15 @@ const few_root_count = 100
 // This leaves room for noise. A search that went through the entries would be far slower still.
 const slowdown_limit = 5
 
-type TooSlow {}
+type TooSlow = many_entries | shared_spelling
 
 TooSlow is Shown {
-  fn text(self) -> Text { "a word takes longer in a larger dictionary" }
+  fn text(self) -> Text {
+    match self {
+      :many_entries => "a word takes longer in a larger dictionary"
+      :shared_spelling => "listing a word's roots takes far longer than finding them"
+    }
+  }
 }
 
 type LostRoot { root: Text }
@@ -83,6 +88,27 @@ fn dictionary_time(label: Str, roots: [Text], sought: [Text], rounds: Int) -> Du
   fastest
 }
 
+// Gives all of the roots one irregular spelling, so that a word has an analysis for each.
+fn check_shared_spelling(roots: [Text]) {
+  irregular: List<IrregularForm> = [IrregularForm { affixes: ["meN-"], spelling: "anu" }]
+  dictionary =
+    Dictionary(indonesian.grammar(), roots.map(root => DictionaryEntry { root, irregular }))
+
+  var finding = 1h, listing = 1h
+  for _ in 0..3 {
+    start = Clock.monotonic()
+    analyses = dictionary.analyze("anunya")
+    middle = Clock.monotonic()
+    found = dictionary.roots_of("anunya")
+    finding = min(finding, middle - start)
+    listing = min(listing, Clock.monotonic() - middle)
+    if analyses.size != roots.size or found != roots.sorted() { panic("each root fits once") }
+  }
+
+  Console.print("One spelling for all: {finding} for the analyses, and {listing} for the roots")
+  if listing > finding * slowdown_limit { fail TooSlow.shared_spelling }
+}
+
 fn main() {
   roots = made_up_roots()
   round_trip("Indonesian", indonesian.grammar(), ["meN-", "-kan", "-nya"], roots)
@@ -100,5 +126,7 @@ fn main() {
   few = listed.last_items(few_root_count)
   among_few = dictionary_time("Among a few entries", few, few, rounds: 200)
   among_all = dictionary_time("Among all entries", listed, few, rounds: 200)
-  if among_all > among_few * slowdown_limit { fail TooSlow {} }
+  if among_all > among_few * slowdown_limit { fail TooSlow.many_entries }
+
+  check_shared_spelling(listed)
 }
