@@ -235,6 +235,19 @@ test "an irregular form's affixes have to be able to go together on its root" {
   )
 }
 
+test "of several faulty entries or reasons to refuse a word, the first is named" {
+  bad = DictionaryEntry { root: "tulis", takes: ["-xyz"] }
+  expect in_indonesian([bad, plain("")]) fails DictionaryError { root: "tulis", .. }
+  expect in_indonesian([plain(""), bad]) fails DictionaryError { root: "", .. }
+
+  // Ce- doesn't fit ukur either.
+  dictionary =
+    in_indonesian([DictionaryEntry { root: "ukur", takes: ["Ce-"], forbidden: [["Ce-"]] }])
+  expect dictionary.build("tulis", ["-xyz"]) fails :unknown_root("tulis")
+  expect dictionary.build("ukur", ["Ce-", "-an"]) fails :not_taken("-an")
+  expect dictionary.build("ukur", ["Ce-"]) fails :forbidden_for_root(["Ce-"])
+}
+
 test "a dictionary may be empty, and an entry may repeat itself or forbid what it doesn't take" {
   expect in_indonesian([]).build("tulis", []) fails :unknown_root("tulis")
 
