@@ -52,6 +52,7 @@ None.
 - An analysis has the entry's root and all of the affixes, including those of an irregular form.
   Roots may share an irregular spelling, and all are returned.
 - A word takes about as long among 100,000 entries as among 100, even if each has irregular forms.
+  The exception is a spelling that very many entries share, since each of them has to be checked.
 - A dictionary is refused, naming the root and the fault, exactly when:
   - a root is empty, or has two entries;
   - an entry names an affix that the grammar lacks, or has an empty forbidden combination;

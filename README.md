@@ -41,7 +41,7 @@ fn main() {
 ```
 
 demo/main.stet is a longer program. Its grammars, demo/indonesian.stet and demo/tagalog.stet, are
-samples to copy and extend.
+samples to copy and extend, and each has a small dictionary.
 
 ## Using a grammar
 
@@ -53,6 +53,56 @@ samples to copy and extend.
 
 Text is compared character by character, so lower-case and normalize your words, roots and affixes
 in the same way, as with `unicode.lower` and `unicode.nfc`.
+
+## Using a dictionary
+
+With a plain list, every root takes every affix by rule. A dictionary says what each root takes, and
+where it's irregular. Make it once, from a grammar such as the one above and a list of entries.
+
+```stet
+import local/affixes { Dictionary, DictionaryEntry, Grammar, IrregularForm }
+
+fn show_dictionary(grammar: Grammar) {
+  dictionary = Dictionary(grammar, [
+    DictionaryEntry { root: "ukur" },
+    DictionaryEntry { root: "kukur", takes: ["plural"] },
+    DictionaryEntry { root: "gilang", forbidden: [["-em-", "-kan"]] },
+    DictionaryEntry {
+      root: "tahu",
+      irregular: [IrregularForm { affixes: ["meN-"], spelling: "mengetahu" }],
+    },
+  ])
+
+  Console.print(dictionary.build("tahu", ["meN-", "-kan"]))  // mengetahukan
+  Console.print(dictionary.roots_of("mengetahukan").join(" "))  // tahu
+  Console.print(dictionary.roots_of("mengukur").join(" "))  // ukur
+}
+```
+
+| Besides its root, an entry may have | Which gives |
+|-|-|
+| `takes` | The affixes that the root takes. If it's left out it takes all, and if it's empty, none. The root alone is always a word. |
+| `forbidden` | Combinations that this root may not have, on top of the grammar's. |
+| `irregular` | Forms that each name one or more affixes, in any order, and spell the root with just those. |
+
+An irregular form applies when its affixes are exactly the word's innermost ones, with no other
+before or between them. If several apply, the one with the most affixes wins. Its spelling stands
+for the root and those affixes whole, both halves of a pair included, even where they wouldn't have
+fitted. The other affixes are added to it by rule, and the regular spelling is neither built nor
+recognized. It never excuses a forbidden combination.
+
+| Call | What it gives |
+|-|-|
+| `Dictionary(grammar, entries)` | The dictionary. It fails with a `DictionaryError`, which has a `root` and a `fault`, for the faults below. |
+| `build(root, names)` | The word. It fails with a `BuildError` as a grammar's does, or with a `RootError` if the root has no entry, doesn't take an affix or forbids the combination. |
+| `analyze(word)`, `roots_of(word)` | What a grammar's do, in the same order. An analysis has the entry's root and all of the affixes, including those of an irregular form. |
+
+A dictionary is refused if:
+
+- a root is empty, or has two entries;
+- an entry names an affix that the grammar lacks, or has an empty forbidden combination;
+- an irregular form has no affixes or an empty spelling, has the same affixes as another in its
+  entry, or has affixes that couldn't go together on that root.
 
 ## Declaring affixes
 
@@ -86,6 +136,9 @@ vowels, and the consonants that are spelled with several letters. Only infixes a
 a digraph together. A form matches letters, so `replaces: "k"` also takes the k of *kh*, unless
 `beside` rules that out. Each `forbidden` combination names affixes that no word may have all of.
 
+A vowel is one character. So Sundanese *eu* counts as two vowels, and a combining accent as a letter
+of its own, and a repetition or an infix can split them.
+
 ## What's proved
 
 Declaring, for any sounds, affixes and forbidden combinations:
@@ -96,7 +149,7 @@ Declaring, for any sounds, affixes and forbidden combinations:
   forbidden combination names one or more affixes, all of them declared. A refusal gives a fault
   that's really there.
 
-Building, for any grammar, root and affixes:
+Building without a dictionary, for any grammar, root and affixes:
 
 - Each form, infix and repetition makes the letters described above. A form has to meet all of its
   conditions, and the first that does is used. An infix or a repetition takes the longest digraph
@@ -117,7 +170,23 @@ Searching, for any grammar, word and set of roots:
 - Both calls give their answers in the order above, with none repeated, and the order in which you
   listed your roots makes no difference. A listed root that isn't empty is its own first root.
 
-No input makes the package panic, and `Grammar`, `build`, `analyze` and `roots_of` always end.
+With a dictionary, for any grammar and entries:
+
+- It's refused exactly when it has one of the faults above, and the refusal names a root and a fault
+  that its entry really has. Otherwise it has just the entries that you gave.
+- `build` makes just the words described above, in whatever order you name the affixes, and a
+  refusal gives a fault that's really there. A root alone is always a word, and with just the
+  affixes of an irregular form it always has that form's spelling.
+- A word's analyses are exactly the roots and affixes that build it with that dictionary.
+  `roots_of` returns their roots and no others, or the whole word if there are none.
+- No built word or analysis has an affix that its root doesn't take, or a combination that its entry
+  or the grammar forbids.
+- Answers come in the order above, with none repeated, however the entries were listed.
+- Entries that have only roots build the same words as the grammar, and give the same analyses and
+  roots as a plain list.
+
+No input makes the package panic, and `Grammar`, `Dictionary`, `build`, `analyze` and `roots_of`
+always end.
 
 ## Where the proofs stop
 
@@ -125,18 +194,25 @@ No input makes the package panic, and `Grammar`, `build`, `analyze` and `roots_o
 - The letters that a change makes are proved against definitions that share no code with it: the
   `spec fn`s in change.stet, form.stet, infix.stet, repetition.stet and sounds.stet. That those
   match the tables above is tested, on real words and against a slow model on generated grammars.
+- Which irregular form applies, and which entries are faulty, are proved in the same way, against
+  the `spec fn`s in dictionary.stet and dictionary_words.stet. That those match the words above is
+  tested, on real words and against the slow model.
 - They take the claims of Stet's own libraries as given, such as how text is split into characters.
 
 ## What's only tested
 
 - The defaults of the arguments that you leave out, such as an infix's place.
-- The wording of the errors, and which digraph a refusal names.
+- The wording of the errors, which digraph a refusal names, and which fault it gives if there are
+  several.
 - That the order of roots and names is that of their code points.
-- The sample grammars, on a few dozen words. They haven't been checked against a corpus, and they
-  miss some common words, such as *pelajar* and *berkelanjutan*.
+- The sample grammars and dictionaries, on a few dozen words. They haven't been checked against a
+  corpus, and they miss some common words, such as *pelajar* and *berkelanjutan*.
 - Speed. With the sample grammars and 100,000 roots, a word took up to 20 microseconds on average,
   and one of two million letters up to about 0.1 s. The time grows in step with each list in a
   grammar, as long as there are few ways to peel affixes off the word.
+- A dictionary's speed. A word took about as long among 100,000 entries with irregular forms as
+  among 100. Each entry that shares a spelling with the word's stem is checked, though, so with one
+  irregular spelling for all 100,000, a word that had it took up to about 0.1 s.
 
 Layers whose affixes look alike, or add no letters, multiply those ways, even for a short or unknown
 word. Twenty layers of the same suffix took 0.4 s on a word that repeats it. Ten layers, each of
