@@ -1,7 +1,11 @@
 # Notes
 
 ## Open questions
-None.
+- Should an unknown word with capitals come back in lower case? The ticket on capitals doesn't say,
+  so rule 6 stands as it was, and *Mengunduh* gives *Mengunduh*. A search for an unknown word then
+  still depends on its case, unless the caller lowers what comes back.
+- Should *JAKARTA* or *jakarta* find a root that's listed as *Jakarta*? Only the word is lowered, so
+  for now they don't.
 
 ## Rules that must always hold
 1. Every analysis that I get back rebuilds exactly the word that I gave, from one of my roots.
@@ -17,6 +21,8 @@ None.
    the grammar forbids. An irregular form excuses neither.
 10. A dictionary whose entries have only roots gives the same answers for those roots as a plain
     list of them.
+11. Writing a word with capitals never loses a root that it has in lower case.
+12. Looking words up in lower case changes no answer for a word with no capitals.
 
 ## Other rules
 - A listed root is taken apart too. With *beruang* (bear) and *uang* (money) both listed, *beruang*
@@ -40,6 +46,18 @@ None.
 - An infix goes in front of a stem that starts with a vowel. One that goes before the first vowel
   doesn't fit a stem with none, and a repetition doesn't fit a stem that lacks the part to copy.
 - Roots and names are ordered by their code points, and not by any language's alphabet.
+
+## Rules of capitals
+- Asking for just a word's roots, with a list or a dictionary, looks it up in lower case. It gives
+  the roots that the lower-case word does, in the same order and once each. Building a word and
+  asking for its analyses match case exactly.
+- Each character is lowered on its own, by Unicode's one-to-one mapping. So *İ* becomes *i*, and *Σ*
+  becomes *σ* even at the end of a word. Accents aren't dropped or normalized.
+- Rule 2 outranks that where a root, an affix or an irregular spelling has a capital, as in *Bali*
+  or *-Nya*. So the roots that fit the word only as it's written are returned too, each in its place
+  by fewest affixes and then by spelling. A root that fits both ways has its lower-case place.
+- A word that's itself a listed root is its own first root, even ahead of its lower-case spelling.
+- A word with no capitals takes about as long as its analyses do.
 
 ## Rules of a dictionary
 - An entry takes every affix unless it lists some, and none if its list is empty. Its forbidden
