@@ -5,6 +5,7 @@ pub module
 
 must not panic
 
+part capitals
 part dictionary
 part dictionary_words
 part laws
@@ -13,6 +14,7 @@ part proofs/dictionary_steps
 part proofs/grammar_steps
 part proofs/search_steps
 
+import unicode
 import ./affix
 import ./form
 import ./infix

@@ -119,7 +119,7 @@ test "roots and names are ordered by their code points" {
 }
 
 test "an unknown word stays whole" {
-  word = each("diunduhnya", "Dibeli", "di", "", "日本語")
+  word = each("diunduhnya", "Diunduh", "di", "", "日本語")
   expect grammar().analyze(word, roots("beli")) == []
   expect grammar().roots_of(word, roots("beli")) == [word]
 }

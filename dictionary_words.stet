@@ -142,25 +142,27 @@ pub fn Dictionary.analyze(self, word: Str) -> List<Analysis> {
 
 // Returns the words to index or search for in place of `word`, as `Grammar.roots_of` does.
 pub fn Dictionary.roots_of(self, word: Str) -> List<Text> {
-  spec analyses = @analyze(word)
+  spec written = @analyze(word)
+  spec lowered = @analyze(unicode.lower_simple(word))
 
   claim terminates
 
-  // This lets a proof that calls `roots_of` use the claims of `analyze`.
+  // These let a proof that calls `roots_of` use the claims of `analyze`.
   claim @analyze(word) returns _
+  claim @analyze(unicode.lower_simple(word)) returns _
 
   // An unknown word stays whole, and a known one gives just the roots that fit, in their order.
-  claim if analyses.is_empty() {
-    result == [word]
+  claim are_roots_or_word(result, word, written, lowered)
+  claim if unicode.lower_simple(word) == word {
+    is_ranked(result, written)
   } else {
-    (every analysis in analyses { result.has(analysis.root) }) and every root in result {
-      any analysis in analyses { analysis.root == root }
-    }
+    is_ranked_with_capitals(result, word, written, lowered)
   }
 
-  claim is_ranked(result, analyses)
-
-  roots_or_word(@analyze(word), word)
+  analyses = @analyze(word)
+  lower = unicode.lower_simple(word)
+  if lower == word { return roots_or_word(analyses, word) }
+  roots_with_capitals(word, analyses, @analyze(lower))
 }
 
 // Reads the stem that the grammar found as a root, and as each irregular form that's spelled so.

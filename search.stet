@@ -73,29 +73,33 @@ pub fn Grammar.analyze(self, word: Str, roots: Set<Text>) -> List<Analysis> {
   analyses
 }
 
-// Returns the words to index or search for in place of `word`. They're the roots of its analyses,
-// in that order and once each. An unknown word is returned whole.
+// Returns the words to index or search for in place of `word`. They're the roots of its analyses in
+// lower case, in that order and once each, along with any that fit it only as it's written. An
+// unknown word is returned whole, capitals and all.
 pub fn Grammar.roots_of(self, word: Str, roots: Set<Text>) -> List<Text> {
-  spec analyses = @analyze(word, roots)
+  spec written = @analyze(word, roots)
+  spec lowered = @analyze(unicode.lower_simple(word), roots)
 
   claim terminates
 
-  // This lets a proof that calls `roots_of` use the claims of `analyze`.
+  // These let a proof that calls `roots_of` use the claims of `analyze`.
   claim @analyze(word, roots) returns _
+  claim @analyze(unicode.lower_simple(word), roots) returns _
 
   // An unknown word stays whole, and a known one gives just the roots that fit.
-  claim if analyses.is_empty() {
-    result == [word]
-  } else {
-    (every analysis in analyses { result.has(analysis.root) }) and every root in result {
-      any analysis in analyses { analysis.root == root }
-    }
-  }
+  claim are_roots_or_word(result, word, written, lowered)
 
   // The roots that need the fewest affixes come first, ties go by spelling, and none is repeated.
-  claim is_ranked(result, analyses)
+  claim if unicode.lower_simple(word) == word {
+    is_ranked(result, written)
+  } else {
+    is_ranked_with_capitals(result, word, written, lowered)
+  }
 
-  roots_or_word(@analyze(word, roots), word)
+  analyses = @analyze(word, roots)
+  lower = unicode.lower_simple(word)
+  if lower == word { return roots_or_word(analyses, word) }
+  roots_with_capitals(word, analyses, @analyze(lower, roots))
 }
 
 // Returns the roots of the analyses, once each, or the word if there are none.

@@ -2,8 +2,6 @@
 
 part of affixes
 
-import unicode
-
 // Whether adding the removed affixes again is allowed by their layers, and gives `word`.
 spec fn Grammar.leads_to(self, candidate: Candidate, word: [Char]) -> Bool {
   opaque
