@@ -225,6 +225,9 @@ test "building and taking apart agree with the model" (language: Language, stran
     var distinct = Set.of(in_order.map(each => each.root))
     if distinct.is_empty() { distinct.add(word) }
     expect grammar.roots_of(word, roots) == distinct.keys()
+
+    loud = word.upper_ascii()
+    expect grammar.roots_of(loud, roots) == if analyses == [] { [loud] } else { distinct.keys() }
   }
 }
 
@@ -430,5 +433,72 @@ test "building and searching with a dictionary agree with the model" (
     var distinct = Set.of(in_order.map(each => each.root))
     if distinct.is_empty() { distinct.add(word) }
     expect dictionary.roots_of(word) == distinct.keys()
+
+    loud = word.upper_ascii()
+    expect dictionary.roots_of(loud) == if analyses == [] { [loud] } else { distinct.keys() }
+  }
+}
+
+// Capitals. Here roots and affixes have them too, and each affix is a plain prefix or suffix.
+
+// The lower-case letter has the higher code point in one pair, and the lower in the other.
+table Cased | written: Str | lowered: Str {
+  small_a   | "a"          | "a"
+  big_a     | "A"          | "a"
+  small_y   | "ÿ"          | "ÿ"
+  big_y     | "Ÿ"          | "ÿ"
+}
+
+type CasedText = List<Cased> where it.size <= 2
+
+// Returns the fewest affixes with which each root makes the word.
+fn affix_counts(word: Str, roots: Set<Text>, prefixes: [Text], suffixes: [Text]) -> Map<Text, Int> {
+  var counts = Map<Text, Int>()
+  for root in roots {
+    for front in prefixes + [""] {
+      for back in suffixes + [""] {
+        if root == "" or "{front}{root}{back}" != word { continue }
+        count = [front, back].count(text => text != "")
+        counts[root] = min(count, counts.get(root) else count)
+      }
+    }
+  }
+
+  counts
+}
+
+fn as_written(letters: [Cased]) -> Text { letters.map(letter => Text(letter.written)).join("") }
+
+test "every short word with capitals has the roots that the model gives it" (
+  listed: [CasedText; 8],
+  fronts: [CasedText; 3],
+  backs: [CasedText; 3],
+) {
+  roots = Set.of(listed.map(root => as_written(root)))
+  prefixes = fronts.map(text => as_written(text))
+  suffixes = backs.map(text => as_written(text))
+  grammar = Grammar(Sounds("a"), [
+    List.filled_by(3, at => Affix("0{at}").prefix(prefixes[at])),
+    List.filled_by(3, at => Affix("1{at}").suffix(suffixes[at])),
+  ])
+
+  entries = roots.filter(root => root != "").map(root => DictionaryEntry { root })
+  dictionary = Dictionary(grammar, entries)
+
+  var words: List<(Text, Text)> = [("", "")]
+  for _ in 0..3 {
+    words = words.flat_map(((word, lower)) => {
+      Cased.all.map(letter => (word + letter.written, lower + letter.lowered))
+    })
+
+    for (word, lower) in words {
+      var counts = affix_counts(word, roots, prefixes, suffixes)
+      for root, count in affix_counts(lower, roots, prefixes, suffixes) { counts[root] = count }
+      if counts.is_empty() or counts.has(word) { counts[word] = -1 }
+
+      expected = counts.map((root, count) => (count, root)).sorted().map(((_, root)) => root)
+      expect grammar.roots_of(word, roots) == expected
+      expect dictionary.roots_of(word) == expected
+    }
   }
 }
