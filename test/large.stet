@@ -12,13 +12,14 @@ const few_root_count = 100
 // This leaves room for noise. A search that went through the entries would be far slower still.
 const slowdown_limit = 5
 
-type TooSlow = many_entries | shared_spelling
+type TooSlow = many_entries | shared_spelling | no_capitals
 
 TooSlow is Shown {
   fn text(self) -> Text {
     match self {
       :many_entries => "a word takes longer in a larger dictionary"
       :shared_spelling => "listing a word's roots takes far longer than finding them"
+      :no_capitals => "the roots of a word with no capitals take longer than its analyses"
     }
   }
 }
@@ -43,9 +44,16 @@ fn made_up_roots() -> Set<Text> {
   roots
 }
 
-// Builds a word from each root, and checks that taking it apart finds that root.
+// Builds a word from each root, and checks that taking it apart finds that root, in capitals too.
 fn round_trip(label: Str, grammar: Grammar, affixes: [Text], roots: Set<Text>) {
   words = roots.map(root => (root, grammar.build(root, affixes)))
+  look_up(label, grammar, words, roots)
+
+  capitalized = words.map(((root, word)) => (root, word.upper_ascii()))
+  look_up("{label}, in capitals", grammar, capitalized, roots)
+}
+
+fn look_up(label: Str, grammar: Grammar, words: [(Text, Text)], roots: Set<Text>) {
   start = Clock.monotonic()
   for (root, word) in words {
     if not grammar.roots_of(word, roots).has(root) { fail LostRoot { root: root.first_bytes(40) } }
@@ -88,9 +96,14 @@ fn dictionary_time(label: Str, roots: [Text], sought: [Text], rounds: Int) -> Du
   fastest
 }
 
-// Gives all of the roots one irregular spelling, so that a word has an analysis for each.
+// Gives all of the roots one irregular spelling, so that a word has an analysis for each. They all
+// have it with a capital too, so that such a word has as many again.
 fn check_shared_spelling(roots: [Text]) {
-  irregular: List<IrregularForm> = [IrregularForm { affixes: ["meN-"], spelling: "anu" }]
+  irregular: List<IrregularForm> = [
+    IrregularForm { affixes: ["meN-"], spelling: "anu" },
+    IrregularForm { affixes: ["di-"], spelling: "Anu" },
+  ]
+
   dictionary =
     Dictionary(indonesian.grammar(), roots.map(root => DictionaryEntry { root, irregular }))
 
@@ -107,6 +120,31 @@ fn check_shared_spelling(roots: [Text]) {
 
   Console.print("One spelling for all: {finding} for the analyses, and {listing} for the roots")
   if listing > finding * slowdown_limit { fail TooSlow.shared_spelling }
+
+  sorted = roots.sorted()
+  with_capital = time_of(() => dictionary.roots_of("Anunya") == sorted)
+  Console.print("One spelling for all, with a capital: {with_capital} for the roots")
+  if with_capital > finding * 2 * slowdown_limit { fail TooSlow.shared_spelling }
+}
+
+// Checks that a word with no capitals is taken apart just once, since twice would double its time.
+// The calls take turns and the fastest of each counts, so that a busy machine doesn't.
+fn check_no_capitals(label: Str, analyze: fn(Str) -> Size, roots_of: fn(Str) -> Size) {
+  words = List<Text>.filled(20, "mengukurkannya")
+  var finding = 1h, listing = 1h
+  for _ in 0..500 {
+    finding = min(finding, time_of(() => words.all(word => analyze(word) == 1)))
+    listing = min(listing, time_of(() => words.all(word => roots_of(word) == 1)))
+  }
+
+  Console.print("{label}: {finding} for 20 words' analyses, and {listing} for their roots")
+  if listing > finding * 3 / 2 { fail TooSlow.no_capitals }
+}
+
+fn time_of(is_right: fn() -> Bool) -> Duration {
+  start = Clock.monotonic()
+  if not is_right() { panic("a timed call gives the right answer") }
+  Clock.monotonic() - start
 }
 
 fn main() {
@@ -129,4 +167,18 @@ fn main() {
   if among_all > among_few * slowdown_limit { fail TooSlow.many_entries }
 
   check_shared_spelling(listed)
+
+  grammar = indonesian.grammar()
+  sample = indonesian.dictionary()
+  known = Set<Text>.of(["ukur"])
+  check_no_capitals(
+    "No capitals, with a list",
+    word => grammar.analyze(word, known).size,
+    word => grammar.roots_of(word, known).size,
+  )
+  check_no_capitals(
+    "No capitals, with a dictionary",
+    word => sample.analyze(word).size,
+    word => sample.roots_of(word).size,
+  )
 }
