@@ -10,6 +10,7 @@ part dictionary
 part dictionary_words
 part laws
 part search
+part proofs/capitals_steps
 part proofs/dictionary_steps
 part proofs/grammar_steps
 part proofs/search_steps

@@ -8,13 +8,24 @@ fn roots_with_capitals(word: Str, written: [Analysis], lowered: [Analysis]) -> L
   claim are_roots_or_word(result, word, written, lowered)
   claim is_ranked_with_capitals(result, word, written, lowered)
 
-  // A root that fits both ways keeps the place that it has in lower case.
-  known = Set<Str>.of(lowered.map(analysis => analysis.root[..]))
-  extra = written.filter(analysis => not known.has(analysis.root))
-  found = roots_or_word(in_fixed_order(lowered + extra), word)
+  analyses = merge_analyses(written, lowered)
+  found = roots_or_word(analyses, word)
+  prove are_roots_or_word(found, word, written, lowered)
+  proof merging_keeps_ranks(found, analyses, written, lowered)
 
   // A listed root is its own first root, though spelling alone would put izmir before İzmir.
-  if found.has(word) { [Text(word)] + found.filter(root => root != word) } else { found }
+  if found.find(word) is some(at) { [Text(word)] + found[..at] + found[at + 1..] } else { found }
+}
+
+// Returns the lower-case analyses, and the written ones that have other roots, in the usual order.
+// So a root that fits both ways keeps the place that it has in lower case.
+fn merge_analyses(written: [Analysis], lowered: [Analysis]) -> List<Analysis> {
+  claim is_merged(result, written, lowered)
+  claim every i in 1..result.size { comes_before(result[i - 1], result[i]) }
+
+  known = Set<Str>.of(lowered.map(analysis => analysis.root[..]))
+  prove every root: Text { known.has(root) == has_root(lowered, root) }
+  in_fixed_order(lowered + written.filter(analysis => not known.has(analysis.root)))
 }
 
 // The claims are written in terms of these definitions.

@@ -55,6 +55,12 @@ pub proof fn order_of_roots_is_ignored(
       and grammar.analyze(word, relisted) returns others {
     analyses_have_one_order(analyses, others)
   }
+
+  lower = unicode.lower_simple(word)
+  if grammar.analyze(lower, roots) returns analyses
+      and grammar.analyze(lower, relisted) returns others {
+    analyses_have_one_order(analyses, others)
+  }
 }
 
 // Whatever an entry takes or forbids, its root alone is a word.
@@ -113,17 +119,10 @@ pub proof fn order_of_entries_is_ignored(
       }
   }
 
-  if Dictionary(grammar, entries) returns first
-      and Dictionary(grammar, relisted) returns second
-      and first.analyze(word) returns analyses
-      and second.analyze(word) returns others {
+  if Dictionary(grammar, entries) returns first and Dictionary(grammar, relisted) returns second {
     prove every root: Text { first.entry_for(root) == second.entry_for(root) }
-    prove every analysis: Analysis {
-      first.makes(analysis.root, analysis.affixes, word)
-        == second.makes(analysis.root, analysis.affixes, word)
-    }
-
-    analyses_have_one_order(analyses, others)
+    same_entries_analyze_alike(first, second, word)
+    same_entries_analyze_alike(first, second, unicode.lower_simple(word))
   }
 }
 
@@ -143,14 +142,8 @@ pub proof fn plain_entries_search_as_a_list(dictionary: Dictionary, roots: Set<T
     found == others
   }
 
-  if dictionary.analyze(word) returns analyses
-      and dictionary.grammar.analyze(word, roots) returns others {
-    prove every analysis: Analysis { analyses.has(analysis) == others.has(analysis) } by {
-      possible_is_made(dictionary.grammar, analysis, word)
-    }
-
-    analyses_have_one_order(analyses, others)
-  }
+  plain_entries_analyze_as_a_list(dictionary, roots, word)
+  plain_entries_analyze_as_a_list(dictionary, roots, unicode.lower_simple(word))
 }
 
 // An entry that has only a root builds just the words that the grammar does.

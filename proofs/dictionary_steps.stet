@@ -169,3 +169,40 @@ proof fn form_has_its_spelling(forms: [IrregularForm], form: IrregularForm, name
   require not has_form_twice(forms), forms.has(form), is_permutation(names, form.affixes)
   claim spelling_in(forms, names) == form.spelling
 }
+
+proof fn same_entries_analyze_alike(first: Dictionary, second: Dictionary, word: Text) {
+  require identical(first.grammar, second.grammar)
+  require every root: Text { first.entry_for(root) == second.entry_for(root) }
+  claim if first.analyze(word) returns analyses and second.analyze(word) returns others {
+    analyses == others
+  }
+
+  if first.analyze(word) returns analyses and second.analyze(word) returns others {
+    prove every analysis: Analysis {
+      first.makes(analysis.root, analysis.affixes, word)
+        == second.makes(analysis.root, analysis.affixes, word)
+    }
+
+    analyses_have_one_order(analyses, others)
+  }
+}
+
+proof fn plain_entries_analyze_as_a_list(dictionary: Dictionary, roots: Set<Text>, word: Text) {
+  require every root: Text {
+    dictionary.entry_for(root) == if roots.has(root) { DictionaryEntry { root } } else { none }
+  }
+
+  claim if dictionary.analyze(word) returns analyses
+      and dictionary.grammar.analyze(word, roots) returns others {
+    analyses == others
+  }
+
+  if dictionary.analyze(word) returns analyses
+      and dictionary.grammar.analyze(word, roots) returns others {
+    prove every analysis: Analysis { analyses.has(analysis) == others.has(analysis) } by {
+      possible_is_made(dictionary.grammar, analysis, word)
+    }
+
+    analyses_have_one_order(analyses, others)
+  }
+}
