@@ -68,13 +68,7 @@ pub proof fn bare_root_is_a_word(dictionary: Dictionary, root: Text) {
   require dictionary.entry_for(root) is not none
   claim dictionary.build(root, []) == root
 
-  if dictionary.listings.get(root) is some(listing) {
-    prove dictionary.grammar.is_listing(listing)
-    bare_root_is_possible(dictionary.grammar, root)
-    possible_is_made(dictionary.grammar, Analysis { root, affixes: [] }, root)
-    prove listing.entry.stem_in([]) == root
-    prove dictionary.makes(root, [], root)
-  }
+  bare_root_is_made(dictionary, root)
 }
 
 // No irregular form is lost. With just its affixes, the root is always spelled as it was declared.
@@ -169,5 +163,86 @@ pub proof fn plain_entry_builds_by_rule(dictionary: Dictionary, root: Text, affi
   if grammar.build(root, affixes) returns word and grammar.choose(affixes) returns chosen {
     names = grammar.names_at(chosen)
     prove dictionary.makes(root, names, word)
+  }
+}
+
+// With capitals anywhere in it, a word still has the root that it was built from.
+pub proof fn capitals_hide_no_root(
+  grammar: Grammar,
+  root: Text,
+  affixes: List<Text>,
+  roots: Set<Text>,
+  word: Text,
+) {
+  claim if roots.has(root)
+      and grammar.build(root, affixes) returns built
+      and built == unicode.lower_simple(word)
+      and grammar.roots_of(word, roots) returns found {
+    found.has(root)
+  }
+}
+
+// A dictionary finds the root of every word that it builds, as it's spelled or with capitals.
+pub proof fn dictionary_finds_built_words(
+  dictionary: Dictionary,
+  root: Text,
+  affixes: List<Text>,
+  word: Text,
+) {
+  claim if dictionary.build(root, affixes) returns built
+      and (built == word or built == unicode.lower_simple(word))
+      and dictionary.roots_of(word) returns found {
+    found.has(root)
+  }
+}
+
+// Capitals never lose a root that the word has in lower case. Unless something fits the word as
+// it's written, they make no difference to its roots or their order.
+pub proof fn capitals_lose_no_root(grammar: Grammar, word: Text, roots: Set<Text>) {
+  spec lower = unicode.lower_simple(word)
+
+  claim if grammar.roots_of(word, roots) returns found
+      and grammar.roots_of(lower, roots) returns others
+      and grammar.analyze(lower, roots) != [] {
+    (every root in others { found.has(root) })
+      and if grammar.analyze(word, roots) == [] { found == others }
+  }
+
+  lowering_twice_is_lowering_once(word)
+  if word != "" { bare_root_is_possible(grammar, word) }
+  if grammar.roots_of(word, roots) returns found
+      and grammar.roots_of(lower, roots) returns others
+      and grammar.analyze(lower, roots) returns lowered
+      and grammar.analyze(word, roots) returns written
+      and written == []
+      and lowered != [] {
+    prove not written.has(Analysis { root: word, affixes: [] })
+    prove not has_root(lowered, word)
+    lowered_roots_have_one_order(found, others, word, written, lowered)
+  }
+}
+
+// The same holds with a dictionary.
+pub proof fn capitals_lose_no_entry(dictionary: Dictionary, word: Text) {
+  spec lower = unicode.lower_simple(word)
+
+  claim if dictionary.roots_of(word) returns found
+      and dictionary.roots_of(lower) returns others
+      and dictionary.analyze(lower) != [] {
+    (every root in others { found.has(root) })
+      and if dictionary.analyze(word) == [] { found == others }
+  }
+
+  lowering_twice_is_lowering_once(word)
+  if dictionary.roots_of(word) returns found
+      and dictionary.roots_of(lower) returns others
+      and dictionary.analyze(lower) returns lowered
+      and dictionary.analyze(word) returns written
+      and written == []
+      and lowered != [] {
+    if dictionary.entry_for(word) is not none { bare_root_is_made(dictionary, word) }
+    prove not written.has(Analysis { root: word, affixes: [] })
+    prove not has_root(lowered, word)
+    lowered_roots_have_one_order(found, others, word, written, lowered)
   }
 }

@@ -2,6 +2,8 @@
 
 part of affixes
 
+import unicode/forms as unicode_forms
+
 // Whether `merged` has just the lower-case analyses, and the written ones that have other roots.
 spec fn is_merged(merged: [Analysis], written: [Analysis], lowered: [Analysis]) -> Bool {
   (every analysis in merged {
@@ -43,4 +45,47 @@ proof fn merging_keeps_ranks(
       merging_keeps_rank(root, merged, written, lowered)
     }
   }
+}
+
+// `lower_simple` is the mapping that the unicode package has its lemmas about.
+proof fn lowering_maps_each_character(word: Text) {
+  claim utf8_chars(unicode.lower_simple(word))
+    == unicode_forms.apply_mapping(:lower, utf8_chars(word))
+
+  unicode_forms.mapping_matches_utf8(:lower, word)
+}
+
+proof fn lowering_twice_is_lowering_once(word: Text) {
+  claim unicode.lower_simple(unicode.lower_simple(word)) == unicode.lower_simple(word)
+
+  lower = unicode.lower_simple(word)
+  lowering_maps_each_character(word)
+  lowering_maps_each_character(lower)
+  unicode_forms.mapping_is_idempotent(:lower, word)
+  unicode.utf8_round_trips_text(lower)
+  unicode.utf8_round_trips_text(unicode.lower_simple(lower))
+}
+
+// With no written analyses, a word's roots are ranked just as they are in lower case.
+proof fn lowered_roots_have_one_order(
+  found: [Text],
+  others: [Text],
+  word: Text,
+  written: [Analysis],
+  lowered: [Analysis],
+) {
+  require not has_root(lowered, word)
+  require every root: Text { found.has(root) == has_root(lowered, root) }
+  require every root: Text { others.has(root) == has_root(lowered, root) }
+  require is_ranked_with_capitals(found, word, written, lowered), is_ranked(others, lowered)
+  claim found == others
+
+  prove every root in found { has_root(lowered, root) and root != word }
+  prove is_ranked(found, lowered)
+
+  same_members_sorted(
+    found,
+    others,
+    (a, b) => (fewest_affixes(a, lowered), a) < (fewest_affixes(b, lowered), b),
+  )
 }

@@ -206,3 +206,16 @@ proof fn plain_entries_analyze_as_a_list(dictionary: Dictionary, roots: Set<Text
     analyses_have_one_order(analyses, others)
   }
 }
+
+proof fn bare_root_is_made(dictionary: Dictionary, root: Text) {
+  require dictionary.entry_for(root) is not none
+  claim dictionary.makes(root, [], root)
+
+  if dictionary.listings.get(root) is some(listing) {
+    prove dictionary.grammar.is_listing(listing)
+    bare_root_is_possible(dictionary.grammar, root)
+    possible_is_made(dictionary.grammar, Analysis { root, affixes: [] }, root)
+    prove listing.entry.stem_in([]) == root
+    prove dictionary.makes(root, [], root)
+  }
+}
