@@ -24,7 +24,6 @@ fn merge_analyses(written: [Analysis], lowered: [Analysis]) -> List<Analysis> {
   claim every i in 1..result.size { comes_before(result[i - 1], result[i]) }
 
   known = Set<Str>.of(lowered.map(analysis => analysis.root[..]))
-  prove every root: Text { known.has(root) == has_root(lowered, root) }
   in_fixed_order(lowered + written.filter(analysis => not known.has(analysis.root)))
 }
 

@@ -114,7 +114,6 @@ pub proof fn order_of_entries_is_ignored(
   }
 
   if Dictionary(grammar, entries) returns first and Dictionary(grammar, relisted) returns second {
-    prove every root: Text { first.entry_for(root) == second.entry_for(root) }
     same_entries_analyze_alike(first, second, word)
     same_entries_analyze_alike(first, second, unicode.lower_simple(word))
   }
@@ -136,6 +135,7 @@ pub proof fn plain_entries_search_as_a_list(dictionary: Dictionary, roots: Set<T
     found == others
   }
 
+  // The roots depend on the analyses of both spellings.
   plain_entries_analyze_as_a_list(dictionary, roots, word)
   plain_entries_analyze_as_a_list(dictionary, roots, unicode.lower_simple(word))
 }
@@ -216,8 +216,6 @@ pub proof fn capitals_lose_no_root(grammar: Grammar, word: Text, roots: Set<Text
       and grammar.analyze(word, roots) returns written
       and written == []
       and lowered != [] {
-    prove not written.has(Analysis { root: word, affixes: [] })
-    prove not has_root(lowered, word)
     lowered_roots_have_one_order(found, others, word, written, lowered)
   }
 }
@@ -241,8 +239,6 @@ pub proof fn capitals_lose_no_entry(dictionary: Dictionary, word: Text) {
       and written == []
       and lowered != [] {
     if dictionary.entry_for(word) is not none { bare_root_is_made(dictionary, word) }
-    prove not written.has(Analysis { root: word, affixes: [] })
-    prove not has_root(lowered, word)
     lowered_roots_have_one_order(found, others, word, written, lowered)
   }
 }

@@ -14,16 +14,6 @@ spec fn is_merged(merged: [Analysis], written: [Analysis], lowered: [Analysis]) 
 }
 
 // A root's analyses in the merged list all come from the list that decides its rank.
-proof fn merging_keeps_rank(
-  root: Text,
-  merged: [Analysis],
-  written: [Analysis],
-  lowered: [Analysis],
-) {
-  require is_merged(merged, written, lowered), has_root(merged, root)
-  claim (fewest_affixes(root, merged), root) == rank(root, written, lowered)
-}
-
 proof fn merging_keeps_ranks(
   found: [Text],
   merged: [Analysis],
@@ -41,8 +31,6 @@ proof fn merging_keeps_ranks(
   if found.size > 1 {
     prove every root in found {
       (fewest_affixes(root, merged), root) == rank(root, written, lowered)
-    } by {
-      merging_keeps_rank(root, merged, written, lowered)
     }
   }
 }
@@ -60,7 +48,6 @@ proof fn lowering_twice_is_lowering_once(word: Text) {
 
   lower = unicode.lower_simple(word)
   lowering_maps_each_character(word)
-  lowering_maps_each_character(lower)
   unicode_forms.mapping_is_idempotent(:lower, word)
   unicode.utf8_round_trips_text(lower)
   unicode.utf8_round_trips_text(unicode.lower_simple(lower))
@@ -82,10 +69,4 @@ proof fn lowered_roots_have_one_order(
 
   prove every root in found { has_root(lowered, root) and root != word }
   prove is_ranked(found, lowered)
-
-  same_members_sorted(
-    found,
-    others,
-    (a, b) => (fewest_affixes(a, lowered), a) < (fewest_affixes(b, lowered), b),
-  )
 }

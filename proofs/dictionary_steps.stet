@@ -216,6 +216,5 @@ proof fn bare_root_is_made(dictionary: Dictionary, root: Text) {
     bare_root_is_possible(dictionary.grammar, root)
     possible_is_made(dictionary.grammar, Analysis { root, affixes: [] }, root)
     prove listing.entry.stem_in([]) == root
-    prove dictionary.makes(root, [], root)
   }
 }
