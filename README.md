@@ -36,6 +36,7 @@ fn main() {
   }
 
   Console.print(grammar.roots_of("mengukur", roots).join(" "))  // kukur ukur
+  Console.print(grammar.roots_of("Mengukur", roots).join(" "))  // kukur ukur
   Console.print(grammar.roots_of("mengunduh", roots).join(" "))  // mengunduh
 }
 ```
@@ -49,10 +50,27 @@ samples to copy and extend, and each has a small dictionary.
 |-|-|
 | `build(root, names)` | The word. The affixes are added in layer order, however you list them. It fails with a `BuildError` if a name is unknown, two share a layer, the combination is forbidden, one doesn't fit or the root is empty. |
 | `analyze(word, roots)` | Every root and list of affixes that builds the word, or an empty list. Those with the fewest affixes come first, and ties go by the root and then by the affixes' names. |
-| `roots_of(word, roots)` | Just the roots, in that order and once each, or the whole word if it's unknown. Use it on both the documents and the query. |
+| `roots_of(word, roots)` | Just the roots, in that order and once each, or the whole word if it's unknown. It looks the word up in lower case too. Use it on both the documents and the query. |
 
-Text is compared character by character, so lower-case and normalize your words, roots and affixes
-in the same way, as with `unicode.lower` and `unicode.nfc`.
+Text is compared character by character, so normalize your words, roots and affixes in the same way,
+as with `unicode.nfc`.
+
+### Capitals
+
+Write your roots, affixes and irregular spellings in lower case. Then you needn't lower-case a word
+to find its roots, with a list or a dictionary: *Menulis* and *MENULIS* give the roots that
+*menulis* does, in the same order. Each character is lowered on its own, as by
+`unicode.lower_simple`, so *É* becomes *é*, *İ* becomes *i*, and *Σ* becomes *σ* even at the end of
+a word. Accents aren't dropped or normalized.
+
+- An unknown word comes back as you wrote it, capitals and all. For a search to ignore the case of
+  those words too, pass what `roots_of` returns through `unicode.lower_simple`.
+- `build` and `analyze` match case exactly.
+- Only the word is lowered, and not your roots, affixes or irregular spellings. It's also looked up
+  as it's written, so with *Bali* listed, *Balinya* gives *Bali*, but *balinya* and *BALINYA* don't.
+- A root that fits only as the word is written takes its place among the others, by fewest affixes
+  and then by spelling. One that fits both ways has its lower-case place, and a word that's itself a
+  listed root always comes first.
 
 ## Using a dictionary
 
@@ -166,8 +184,9 @@ Searching, for any grammar, word and set of roots:
 - Every analysis has one of your roots, and `build` turns it back into exactly the word you gave.
 - If `build` can make the word from one of your roots, `analyze` returns that root with those
   affixes, and `roots_of` returns that root.
-- `roots_of` returns the roots of the analyses and no others, or the whole word if there are none.
-- Both calls give their answers in the order above, with none repeated, and the order in which you
+- `roots_of` returns the roots of the word's analyses, as it's written and in lower case, and no
+  others. If there are none, it returns the whole word.
+- Both calls give their answers in the orders above, with none repeated, and the order in which you
   listed your roots makes no difference. A listed root that isn't empty is its own first root.
 
 With a dictionary, for any grammar and entries:
@@ -178,12 +197,19 @@ With a dictionary, for any grammar and entries:
   refusal gives a fault that's really there. A root alone is always a word, and with just the
   affixes of an irregular form it always has that form's spelling.
 - A word's analyses are exactly the roots and affixes that build it with that dictionary.
-  `roots_of` returns their roots and no others, or the whole word if there are none.
+  `roots_of` returns their roots and those of the lower-case word's analyses, and no others. If
+  there are none, it returns the whole word.
 - No built word or analysis has an affix that its root doesn't take, or a combination that its entry
   or the grammar forbids.
-- Answers come in the order above, with none repeated, however the entries were listed.
+- Answers come in the orders above, with none repeated, however the entries were listed.
 - Entries that have only roots build the same words as the grammar, and give the same analyses and
   roots as a plain list.
+
+Capitals, with a list or a dictionary:
+
+- Writing a word with capitals never loses a root that it has in lower case. If it has such roots,
+  and none fits it as it's written, it gives just those, in the same order.
+- A word with no capitals gives just the roots of its own analyses, in their order.
 
 No input makes the package panic, and `Grammar`, `Dictionary`, `build`, `analyze` and `roots_of`
 always end.
@@ -197,7 +223,8 @@ always end.
 - Which irregular form applies, and which entries are faulty, are proved in the same way, against
   the `spec fn`s in dictionary.stet and dictionary_words.stet. That those match the words above is
   tested, on real words and against the slow model.
-- They take the claims of Stet's own libraries as given, such as how text is split into characters.
+- They take the claims of Stet's own libraries as given, such as how text is split into characters
+  and what each character's lower case is.
 
 ## What's only tested
 
@@ -205,6 +232,8 @@ always end.
 - The wording of the errors, which digraph a refusal names, and which fault it gives if there are
   several.
 - That the order of roots and names is that of their code points.
+- That nothing fits a word with capitals as it's written, if your roots, affixes and irregular
+  spellings have none.
 - The sample grammars and dictionaries, on a few dozen words. They haven't been checked against a
   corpus, and they miss some common words, such as *pelajar* and *berkelanjutan*.
 - Speed. With the sample grammars and 100,000 roots, a word took up to 20 microseconds on average,
@@ -213,6 +242,8 @@ always end.
 - A dictionary's speed. A word took about as long among 100,000 entries with irregular forms as
   among 100. Each entry that shares a spelling with the word's stem is checked, though, so with one
   irregular spelling for all 100,000, a word that had it took up to about 0.1 s.
+- The speed of `roots_of` with capitals. A word that has any is taken apart twice, and takes as long
+  as both spellings together. One that has none is taken apart once.
 
 Layers whose affixes look alike, or add no letters, multiply those ways, even for a short or unknown
 word. Twenty layers of the same suffix took 0.4 s on a word that repeats it. Ten layers, each of
