@@ -184,10 +184,10 @@ Searching, for any grammar, word and set of roots:
 - Every analysis has one of your roots, and `build` turns it back into exactly the word you gave.
 - If `build` can make the word from one of your roots, `analyze` returns that root with those
   affixes, and `roots_of` returns that root.
-- `roots_of` returns the roots of the word's analyses, as it's written and in lower case, and no
-  others. If there are none, it returns the whole word.
-- Both calls give their answers in the orders above, with none repeated, and the order in which you
-  listed your roots makes no difference. A listed root that isn't empty is its own first root.
+- `roots_of` returns the roots that `analyze` finds for the word and for its lower-case spelling,
+  and no others. If there are none, it returns the whole word.
+- `analyze` and `roots_of` give their answers in the orders above, with none repeated, however you
+  listed your roots. A word that's itself a listed root, and isn't empty, has that root first.
 
 With a dictionary, for any grammar and entries:
 
@@ -197,8 +197,7 @@ With a dictionary, for any grammar and entries:
   refusal gives a fault that's really there. A root alone is always a word, and with just the
   affixes of an irregular form it always has that form's spelling.
 - A word's analyses are exactly the roots and affixes that build it with that dictionary.
-  `roots_of` returns their roots and those of the lower-case word's analyses, and no others. If
-  there are none, it returns the whole word.
+  `roots_of` gets its answer from `analyze`, just as it does with a list.
 - No built word or analysis has an affix that its root doesn't take, or a combination that its entry
   or the grammar forbids.
 - Answers come in the orders above, with none repeated, however the entries were listed.
@@ -207,9 +206,11 @@ With a dictionary, for any grammar and entries:
 
 Capitals, with a list or a dictionary:
 
-- Writing a word with capitals never loses a root that it has in lower case. If it has such roots,
-  and none fits it as it's written, it gives just those, in the same order.
-- A word with no capitals gives just the roots of its own analyses, in their order.
+- Writing a word with capitals never loses a listed root that it has in lower case. An unknown word
+  keeps its capitals, though, so *Mengunduh* and *mengunduh* give different answers.
+- A word that's known in lower case gives the same roots in the same order with capitals, unless
+  some root also fits it as it's written. With *Bali* and *bali* listed, *Bali* gives both.
+- A known word with no capitals gives just the roots of its own analyses, in their order.
 
 No input makes the package panic, and `Grammar`, `Dictionary`, `build`, `analyze` and `roots_of`
 always end.
