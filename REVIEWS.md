@@ -44,3 +44,47 @@ README.md or NOTES.md names each of these gaps, but they could hurt a user. The 
   last 200 of 1,000.
 - Time isn't in step with a list of forms that share a text and swallow different letters, even if
   an earlier form hides them all. A word took 4 ms with 2,000 such forms, and 0.3 s with 16,000.
+
+## 2027-01-09, at 6f91f87
+
+No bug found. This review looked where the one above didn't, and its gaps still stand.
+
+### What was tried
+- Every choice of affixes in both sample grammars and dictionaries, on 64 roots, many of them chosen
+  to collide. Each of the 103,000 words had exactly the analyses that built it, in order, and the
+  same roots in capitals. With an end cut off, a word was found only if that had been built too.
+- About 100 more real words, some in small grammars of Ilokano, Javanese and Sundanese, and words
+  with the hyphens and marks of real text.
+- All of that again as JavaScript, with the same answers. One dictionary shared by tasks and by
+  several cores, and two made from one grammar. `stet release` passes.
+- Memory, which stayed at 13 MB over two million lookups. An entry with 64,000 irregular forms, and
+  a grammar with 2,400 affixes and 90,000 forbidden pairs, each took under 1 ms a word.
+
+### For the owner to decide
+The worst is first.
+
+1. **The sample grammars have more gaps in everyday words.** README.md warns that they miss some.
+   - Tagalog doesn't turn *o* into *u* before a final consonant. So *sagutin*, *gamutin*,
+     *tanungin*, *tulungan* and *kalungkutan* come back whole though their roots are listed, and
+     `build` makes *sagotin* and *tulongan*.
+   - Tagalog misses *pambansa*, *panlaro*, *pang-araw* and *kabataan*. It builds *sumulatan*, with
+     both -um- and -an, though its comment says that a verb has one voice.
+   - Indonesian forbids se- with -i or -kan even under meN- or di-. So *menyetujui* and *disetujui*
+     don't find *tuju*, and *menyeimbangkan* doesn't find *imbang*. *disesuaikan* finds *suai* only
+     by luck, with its *se* read as the repetition Ce-.
+   - Indonesian misses *tulis-menulis*, and a suffix after a hyphen, as in *KTP-nya*.
+2. **A search that stalls also fills memory,** and README.md gives only times. With the look-alike
+   layers of gap 4 above, `roots_of("kata")` took 350 MB with ten, 1.5 GB with eleven and 6 GB with
+   twelve. So a stranger's grammar could take down the caller, and not just hold it up.
+   - One affix is enough, though README.md blames only layers. With ten chained changes that each
+     drop any final vowel, and then *-an*, `roots_of("katan")` took 4 s and 3 GB.
+   - Forbidding the combinations doesn't avoid it. With 22 layers that each have an affix with no
+     letters, and every pair of those forbidden, an unknown word took 0.5 s. A root took 1 s and
+     730 MB for its 23 analyses.
+3. **In a few alphabets, capitals still hide a lower-case root.** Each case follows from the
+   ticket's rule of lowering one character at a time. *KIZ* doesn't find *kız*, nor *ΟΔΟΣ* *οδος*.
+   And *J̌* and *H̱* have no one-character form, though *ǰ* and *ẖ* do. So even after `unicode.nfc`,
+   which README.md advises, *ǰanya* finds *ǰa* and *J̌anya* doesn't.
+4. **Only the exact joiner is recognized.** *anak-anak* comes back whole if it has a non-breaking
+   hyphen or an en dash, and so does *menulis* with a soft hyphen in it. Typeset text has all three,
+   and `unicode.nfc` leaves them as they are.
