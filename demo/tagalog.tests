@@ -4,6 +4,7 @@ import affixes { Analysis }
 fn check(root: Str, affixes: List<Text>, word: Str) {
   expect grammar().build(root, affixes) == word
   expect grammar().analyze(word, Set<Text>.of([root])) == [Analysis { root, affixes }]
+  expect grammar().roots_of(word, Set<Text>.of([root])) == [root]
 }
 
 test "infixes" {
@@ -32,6 +33,24 @@ test "a suffix changes the end of the root" {
   check("luto", ["-in", "CV-"], "lulutuin")
   check("bayad", ["-an", "-in-"], "binayaran")
   check("ganda", ["ka-an"], "kagandahan")
+}
+
+test "an o before the last consonant becomes u, unless it follows another o" {
+  check("sagot", ["-in"], "sagutin")
+  check("tanong", ["-in"], "tanungin")
+  check("tulong", ["-an"], "tulungan")
+  check("lungkot", ["ka-an"], "kalungkutan")
+  check("inom", ["-in", "CV-"], "iinumin")
+  check("bakod", ["-an"], "bakuran")
+  check("loob", ["ka-an"], "kalooban")
+  expect grammar().roots_of("sagotin", Set<Text>.of(["sagot"])) == ["sagotin"]
+}
+
+test "a root that ends in a glottal stop takes no h" {
+  check("laro", ["-an"], "laruan")
+  check("upo", ["-an"], "upuan")
+  check("bata", ["ka-an"], "kabataan")
+  check("luto", ["-in"], "lutuin")
 }
 
 test "a root that starts with ma isn't mistaken for maN- under an infix" {
