@@ -53,6 +53,38 @@ test "a root that ends in a glottal stop takes no h" {
   check("luto", ["-in"], "lutuin")
 }
 
+// How a root is spelled before a suffix, worked out from its last letters and without any forms.
+fn before_suffix(root: Str) -> Text {
+  var letters = root.char_list()
+  last = letters.size - 1
+  if "aeiou".chars.has(letters[last]) {
+    if letters[last] == 'o' { letters[last] = 'u' }
+    if not ends_in_stop.has(root) { letters.push('h') }
+  } else {
+    at = last - if root.ends_with("ng") { 2 } else { 1 }
+    if letters.get(at) == 'o' and letters.get(at - 1) != 'o' { letters[at] = 'u' }
+    if letters[last] == 'd' { letters[last] = 'r' }
+  }
+
+  Text.from_chars(letters)
+}
+
+test "a suffix is spelled rightly after any two letters, and after each listed root" {
+  (affix, front, back) = each(("-in", "", "in"), ("-an", "", "an"), ("ka-an", "ka", "an"))
+  alphabet = "a b c d e f g h i j k l m n ñ ng o p q r s t u v w x y z".words().list()
+  var roots = copy ends_in_stop
+  for start in ["", "t", "ta", "to", "tot"] {
+    for first in alphabet {
+      roots.extend(alphabet.map(second => "{start}{first}{second}"))
+    }
+  }
+
+  language = grammar()
+  for root in roots {
+    expect language.build(root, [affix]) == "{front}{before_suffix(root)}{back}"
+  }
+}
+
 test "a root that starts with ma isn't mistaken for maN- under an infix" {
   expect grammar().roots_of("minamana", Set<Text>.of(["mana", "pana"])) == ["mana"]
 }
