@@ -80,3 +80,9 @@
 - Where `build` has several reasons to refuse, it gives the first of these: an empty root, a root
   with no entry, affixes that the grammar doesn't allow, an affix that isn't taken, a combination
   that the entry forbids, and an affix that doesn't fit.
+
+## Rules of the samples
+- Before Tagalog -in, -an and the ending of ka-an, an *o* just before the root's one final consonant
+  becomes *u*, unless it follows another *o*. The consonants are those of the Filipino alphabet, in
+  lower case, with *ñ* and *ng*. A final *d* becomes *r* either way.
+- A Tagalog root that's listed with a glottal stop takes no *h*, and its final *o* becomes *u*.

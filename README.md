@@ -44,6 +44,12 @@ fn main() {
 demo/main.stet is a longer program. Its grammars, demo/indonesian.stet and demo/tagalog.stet, are
 samples to copy and extend, and each has a small dictionary.
 
+Tagalog spelling doesn't show a final glottal stop, so the sample knows of one only in the roots
+that it lists: *bata*, *laro*, *luto*, *turo* and *upo*. Any other root that ends in a vowel takes
+an *h* before a suffix, until you add it to that list or give it an irregular form. Loanwords that
+keep their *o*, like *kontrolin*, also have to be listed, in a form's `stems`, or given an irregular
+form. Otherwise the sample builds and recognizes only *kontrulin*.
+
 ## Using a grammar
 
 | Call | What it gives |

@@ -4,8 +4,13 @@ import affixes { Affix, Dictionary, DictionaryEntry, Form, Grammar, IrregularFor
 
 const vowels: List<Text> = ["a", "e", "i", "o", "u"]
 
+const consonants: List<Text> = [
+  "b", "c", "d", "f", "g", "h", "j", "k", "l", "m", "n", "ñ", "ng", "p", "q", "r", "s", "t", "v",
+  "w", "x", "y", "z",
+]
+
 // Spelling doesn't show a final glottal stop, so the roots that have one are listed.
-const ends_in_stop: List<Text> = ["luto", "turo"]
+const ends_in_stop: List<Text> = ["bata", "laro", "luto", "turo", "upo"]
 
 // The N of maN- and paN-, which replaces a root's first consonant with a nasal like it.
 fn nasal() -> List<Form> {
@@ -19,10 +24,23 @@ fn nasal() -> List<Form> {
   ]
 }
 
-// The forms of -in or -an.
+// The forms of -in or -an. A final d becomes r, and a final vowel takes an h unless a glottal stop
+// follows it. An o becomes u at the end of the root, or before its one final consonant.
 fn ending(text: Str) -> List<Form> {
-  [
+  // These come first, so that a root such as loob keeps its second o.
+  var forms: List<Form> = [
+    Form("r{text}", replaces: "d", beside: ["oo"]),
+    Form(text, beside: consonants.map(last => "oo{last}")),
+  ]
+
+  for last in consonants {
+    spelled = if last == "d" { "r" } else { last }
+    forms.push(Form("u{spelled}{text}", replaces: "o{last}"))
+  }
+
+  forms + [
     Form("u{text}", replaces: "o", stems: ends_in_stop),
+    Form(text, stems: ends_in_stop),
     Form("uh{text}", replaces: "o"),
     Form("r{text}", replaces: "d"),
     Form("h{text}", beside: vowels),
