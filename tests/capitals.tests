@@ -112,3 +112,27 @@ test "an irregular spelling with a capital doesn't change the order of the lower
   expect dictionary.roots_of("beruangnya") == ["ruang", "uang"]
   expect dictionary.roots_of("Beruangnya") == ["dana", "ruang", "uang"]
 }
+
+test "starting a sentence doesn't lose the root of a word whose affix has a capital" {
+  grammar = Grammar(Sounds("aeiou"), [[Affix("-Nya").suffix("-Nya")]])
+  listed = Set<Text>.of(["kasih"])
+  expect grammar.roots_of(each("kasih-Nya", "Kasih-Nya"), listed) == ["kasih"]
+  expect grammar.roots_of("KASIH-NYA", listed) == ["KASIH-NYA"]
+  expect grammar.analyze("Kasih-Nya", listed) == []
+}
+
+test "starting a sentence doesn't lose a root that has a capital" {
+  expect roots_among(["Jakarta"], "SeJakarta") == ["Jakarta"]
+  expect roots_among(["Jakarta", "jakarta", "sejakarta"], "SeJakarta")
+    == ["sejakarta", "Jakarta", "jakarta"]
+
+  word = each("JAKARTA", "jakarta", "Mengunduh")
+  expect roots_among(["Jakarta"], word) == [word]
+}
+
+test "starting a sentence doesn't lose the root of an irregular spelling that has a capital" {
+  irregular: List<IrregularForm> = [IrregularForm { affixes: ["meN-"], spelling: "mem-PHK" }]
+  dictionary = Dictionary(indonesian.grammar(), [DictionaryEntry { root: "PHK", irregular }])
+  expect dictionary.roots_of(each("mem-PHK", "Mem-PHK")) == ["PHK"]
+  expect dictionary.analyze("Mem-PHK") == []
+}
