@@ -29,6 +29,13 @@ fn merge_analyses(written: [Analysis], lowered: [Analysis]) -> List<Analysis> {
 
 // The claims are written in terms of these definitions.
 
+// Whether `text` is `word` with its first character in lower case, and the others as they are.
+spec fn has_first_lowered(text: Str, word: Str) -> Bool {
+  letters = word.char_list()
+  first = letters.first() else return text == ""
+  spells([unicode.lower_char(first)] + letters[1..], text)
+}
+
 // Whether `found` has the roots of both lists and no others, or is the word if there are none.
 spec fn are_roots_or_word(
   found: [Text],

@@ -242,3 +242,26 @@ pub proof fn capitals_lose_no_entry(dictionary: Dictionary, word: Text) {
     lowered_roots_have_one_order(found, others, word, written, lowered)
   }
 }
+
+// Starting a sentence never loses a listed root, whatever other capitals the word has.
+pub proof fn first_capital_loses_no_root(
+  grammar: Grammar,
+  word: Text,
+  mid_sentence: Text,
+  roots: Set<Text>,
+) {
+  require has_first_lowered(mid_sentence, word)
+  claim if grammar.roots_of(word, roots) returns found
+      and grammar.roots_of(mid_sentence, roots) returns others {
+    every root in others { if roots.has(root) { found.has(root) } }
+  }
+}
+
+// The same holds with a dictionary.
+pub proof fn first_capital_loses_no_entry(dictionary: Dictionary, word: Text, mid_sentence: Text) {
+  require has_first_lowered(mid_sentence, word)
+  claim if dictionary.roots_of(word) returns found
+      and dictionary.roots_of(mid_sentence) returns others {
+    every root in others { if dictionary.entry_for(root) is not none { found.has(root) } }
+  }
+}

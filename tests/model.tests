@@ -485,15 +485,23 @@ test "every short word with capitals has the roots that the model gives it" (
   entries = roots.filter(root => root != "").map(root => DictionaryEntry { root })
   dictionary = Dictionary(grammar, entries)
 
-  var words: List<(Text, Text)> = [("", "")]
+  var words: List<List<Cased>> = [[]]
   for _ in 0..3 {
-    words = words.flat_map(((word, lower)) => {
-      Cased.all.map(letter => (word + letter.written, lower + letter.lowered))
-    })
+    words = words.flat_map(letters => Cased.all.map(letter => letters + [letter]))
 
-    for (word, lower) in words {
-      var counts = affix_counts(word, roots, prefixes, suffixes)
-      for root, count in affix_counts(lower, roots, prefixes, suffixes) { counts[root] = count }
+    for letters in words {
+      word = as_written(letters)
+      lower = letters.map(letter => Text(letter.lowered)).join("")
+      first_lowered = "{letters[0].lowered}{as_written(letters[1..])}"
+
+      // Of the spellings that a root fits, the last of these decides its place.
+      var counts = Map<Text, Int>()
+      for spelling in [first_lowered, word, lower] {
+        for root, count in affix_counts(spelling, roots, prefixes, suffixes) {
+          counts[root] = count
+        }
+      }
+
       if counts.is_empty() or counts.has(word) { counts[word] = -1 }
 
       expected = counts.map((root, count) => (count, root)).sorted().map(((_, root)) => root)
