@@ -1,11 +1,7 @@
 # Notes
 
 ## Open questions
-- Should an unknown word with capitals come back in lower case? The ticket on capitals doesn't say,
-  so rule 6 stands as it was, and *Mengunduh* gives *Mengunduh*. A search for an unknown word then
-  still depends on its case, unless the caller lowers what comes back.
-- Should *JAKARTA* or *jakarta* find a root that's listed as *Jakarta*? Only the word is lowered, so
-  for now they don't.
+None.
 
 ## Rules that must always hold
 1. Every analysis that I get back rebuilds exactly the word that I gave, from one of my roots.
@@ -23,6 +19,7 @@
     list of them.
 11. Writing a word with capitals never loses a root that it has in lower case.
 12. Looking words up in lower case changes no answer for a word with no capitals.
+13. A word has every listed root that it has with its first character lowered.
 
 ## Other rules
 - A listed root is taken apart too. With *beruang* (bear) and *uang* (money) both listed, *beruang*
@@ -56,8 +53,13 @@
 - Rule 2 outranks that where a root, an affix or an irregular spelling has a capital, as in *Bali*
   or *-Nya*. So the roots that fit the word only as it's written are returned too, each in its place
   by fewest affixes and then by spelling. A root that fits both ways has its lower-case place.
+- The word is also looked up with only its first character lowered, even if that isn't a letter. A
+  root that's found only that way takes its place in the same way, and never moves the others.
 - A word that's itself a listed root is its own first root, even ahead of its lower-case spelling.
-- A word with no capitals takes about as long as its analyses do.
+- No other spelling is tried, so *JAKARTA* and *jakarta* don't find a root listed as *Jakarta*. An
+  unknown word comes back as it was written.
+- No spelling is taken apart twice. So a word with no capitals takes about as long as its analyses
+  do, and one with only a first capital as long as those of its two spellings.
 
 ## Rules of a dictionary
 - An entry takes every affix unless it lists some, and none if its list is empty. Its forbidden

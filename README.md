@@ -74,9 +74,11 @@ a word. Accents aren't dropped or normalized.
 - `build` and `analyze` match case exactly.
 - Only the word is lowered, and not your roots, affixes or irregular spellings. It's also looked up
   as it's written, so with *Bali* listed, *Balinya* gives *Bali*, but *balinya* and *BALINYA* don't.
-- A root that fits only as the word is written takes its place among the others, by fewest affixes
-  and then by spelling. One that fits both ways has its lower-case place, and a word that's itself a
-  listed root always comes first.
+- A word may start a sentence, so it's looked up with only its first character lowered too. With a
+  suffix *-Nya*, *Kasih-Nya* gives *kasih* as *kasih-Nya* does, but *KASIH-NYA* doesn't.
+- The roots of all three spellings go by fewest affixes and then by spelling. If a root fits
+  several, its affixes are counted in lower case, or failing that as the word is written. A word
+  that's itself a listed root always comes first.
 
 ## Using a dictionary
 
@@ -190,8 +192,9 @@ Searching, for any grammar, word and set of roots:
 - Every analysis has one of your roots, and `build` turns it back into exactly the word you gave.
 - If `build` can make the word from one of your roots, `analyze` returns that root with those
   affixes, and `roots_of` returns that root.
-- `roots_of` returns the roots that `analyze` finds for the word and for its lower-case spelling,
-  and no others. If there are none, it returns the whole word.
+- `roots_of` returns the roots that `analyze` finds for the word as it's written, in lower case and
+  with only its first character lowered, and no others. If there are none, it returns the whole
+  word.
 - `analyze` and `roots_of` give their answers in the orders above, with none repeated, however you
   listed your roots. A word that's itself a listed root, and isn't empty, has that root first.
 
@@ -214,8 +217,11 @@ Capitals, with a list or a dictionary:
 
 - Writing a word with capitals never loses a listed root that it has in lower case. An unknown word
   keeps its capitals, though, so *Mengunduh* and *mengunduh* give different answers.
+- Starting a sentence never loses a root: a word has every listed root that it has with its first
+  character lowered.
 - A word that's known in lower case gives the same roots in the same order with capitals, unless
-  some root also fits it as it's written. With *Bali* and *bali* listed, *Bali* gives both.
+  some root also fits one of its spellings that still has a capital. With *Bali* and *bali* listed,
+  *Bali* gives both.
 - A known word with no capitals gives just the roots of its own analyses, in their order.
 
 No input makes the package panic, and `Grammar`, `Dictionary`, `build`, `analyze` and `roots_of`
@@ -239,8 +245,8 @@ always end.
 - The wording of the errors, which digraph a refusal names, and which fault it gives if there are
   several.
 - That the order of roots and names is that of their code points.
-- That nothing fits a word with capitals as it's written, if your roots, affixes and irregular
-  spellings have none.
+- That nothing fits a spelling that has capitals, if your roots, affixes and irregular spellings
+  have none.
 - The sample grammars and dictionaries, on a few dozen words. They haven't been checked against a
   corpus, and they miss some common words, such as *pelajar* and *berkelanjutan*.
 - Speed. With the sample grammars and 100,000 roots, a word took up to 20 microseconds on average,
@@ -249,8 +255,9 @@ always end.
 - A dictionary's speed. A word took about as long among 100,000 entries with irregular forms as
   among 100. Each entry that shares a spelling with the word's stem is checked, though, so with one
   irregular spelling for all 100,000, a word that had it took up to about 0.1 s.
-- The speed of `roots_of` with capitals. A word that has any is taken apart twice, and takes as long
-  as both spellings together. One that has none is taken apart once.
+- The speed of `roots_of` with capitals. Each different spelling is taken apart once. So a word with
+  no capitals is taken apart once, one with only a first capital twice, and any other up to three
+  times.
 
 Layers whose affixes look alike, or add no letters, multiply those ways, even for a short or unknown
 word. Twenty layers of the same suffix took 0.4 s on a word that repeats it. Ten layers, each of

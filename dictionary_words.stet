@@ -142,27 +142,34 @@ pub fn Dictionary.analyze(self, word: Str) -> List<Analysis> {
 
 // Returns the words to index or search for in place of `word`, as `Grammar.roots_of` does.
 pub fn Dictionary.roots_of(self, word: Str) -> List<Text> {
-  spec written = @analyze(word)
   spec lowered = @analyze(unicode.lower_simple(word))
+  spec written = @analyze(word)
+  spec first_lowered = @analyze(lower_first(word))
 
   claim terminates
 
   // These let a proof that calls `roots_of` use the claims of `analyze`.
   claim @analyze(word) returns _
   claim @analyze(unicode.lower_simple(word)) returns _
+  claim @analyze(lower_first(word)) returns _
 
   // An unknown word stays whole, and a known one gives just the roots that fit, in their order.
-  claim are_roots_or_word(result, word, written, lowered)
+  claim are_roots_or_word(result, word, lowered, written, first_lowered)
   claim if unicode.lower_simple(word) == word {
     is_ranked(result, written)
   } else {
-    is_ranked_with_capitals(result, word, written, lowered)
+    is_ranked_with_capitals(result, word, lowered, written, first_lowered)
   }
 
   analyses = @analyze(word)
   lower = unicode.lower_simple(word)
+  mid_sentence = lower_first(word)
+  proof first_lowering_is_part_of_lowering(mid_sentence, word)
   if lower == word { return roots_or_word(analyses, word) }
-  roots_with_capitals(word, analyses, @analyze(lower))
+
+  // No spelling is taken apart twice.
+  more = if mid_sentence == word or mid_sentence == lower { [] } else { @analyze(mid_sentence) }
+  roots_with_capitals(word, @analyze(lower), analyses, more)
 }
 
 // Reads the stem that the grammar found as a root, and as each irregular form that's spelled so.

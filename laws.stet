@@ -61,6 +61,11 @@ pub proof fn order_of_roots_is_ignored(
       and grammar.analyze(lower, relisted) returns others {
     analyses_have_one_order(analyses, others)
   }
+
+  if grammar.analyze(lower_first(word), roots) returns analyses
+      and grammar.analyze(lower_first(word), relisted) returns others {
+    analyses_have_one_order(analyses, others)
+  }
 }
 
 // Whatever an entry takes or forbids, its root alone is a word.
@@ -116,6 +121,7 @@ pub proof fn order_of_entries_is_ignored(
   if Dictionary(grammar, entries) returns first and Dictionary(grammar, relisted) returns second {
     same_entries_analyze_alike(first, second, word)
     same_entries_analyze_alike(first, second, unicode.lower_simple(word))
+    same_entries_analyze_alike(first, second, lower_first(word))
   }
 }
 
@@ -135,9 +141,10 @@ pub proof fn plain_entries_search_as_a_list(dictionary: Dictionary, roots: Set<T
     found == others
   }
 
-  // The roots depend on the analyses of both spellings.
+  // The roots depend on the analyses of all three spellings.
   plain_entries_analyze_as_a_list(dictionary, roots, word)
   plain_entries_analyze_as_a_list(dictionary, roots, unicode.lower_simple(word))
+  plain_entries_analyze_as_a_list(dictionary, roots, lower_first(word))
 }
 
 // An entry that has only a root builds just the words that the grammar does.
@@ -196,16 +203,20 @@ pub proof fn dictionary_finds_built_words(
   }
 }
 
-// Capitals never lose a root that the word has in lower case. Unless something fits the word as
-// it's written, they make no difference to its roots or their order.
+// Capitals never lose a root that the word has in lower case. Unless something fits a spelling
+// that still has capitals, they make no difference to its roots or their order.
 pub proof fn capitals_lose_no_root(grammar: Grammar, word: Text, roots: Set<Text>) {
   spec lower = unicode.lower_simple(word)
+  spec mid_sentence = lower_first(word)
 
   claim if grammar.roots_of(word, roots) returns found
       and grammar.roots_of(lower, roots) returns others
       and grammar.analyze(lower, roots) != [] {
     (every root in others { found.has(root) })
-      and if grammar.analyze(word, roots) == [] { found == others }
+      and if grammar.analyze(word, roots) == []
+          and (mid_sentence == lower or grammar.analyze(mid_sentence, roots) == []) {
+            found == others
+          }
   }
 
   lowering_twice_is_lowering_once(word)
@@ -214,21 +225,27 @@ pub proof fn capitals_lose_no_root(grammar: Grammar, word: Text, roots: Set<Text
       and grammar.roots_of(lower, roots) returns others
       and grammar.analyze(lower, roots) returns lowered
       and grammar.analyze(word, roots) returns written
+      and grammar.analyze(mid_sentence, roots) returns first_lowered
       and written == []
+      and (mid_sentence == lower or first_lowered == [])
       and lowered != [] {
-    lowered_roots_have_one_order(found, others, word, written, lowered)
+    lowered_roots_have_one_order(found, others, word, lowered, written, first_lowered)
   }
 }
 
 // The same holds with a dictionary.
 pub proof fn capitals_lose_no_entry(dictionary: Dictionary, word: Text) {
   spec lower = unicode.lower_simple(word)
+  spec mid_sentence = lower_first(word)
 
   claim if dictionary.roots_of(word) returns found
       and dictionary.roots_of(lower) returns others
       and dictionary.analyze(lower) != [] {
     (every root in others { found.has(root) })
-      and if dictionary.analyze(word) == [] { found == others }
+      and if dictionary.analyze(word) == []
+          and (mid_sentence == lower or dictionary.analyze(mid_sentence) == []) {
+            found == others
+          }
   }
 
   lowering_twice_is_lowering_once(word)
@@ -236,10 +253,12 @@ pub proof fn capitals_lose_no_entry(dictionary: Dictionary, word: Text) {
       and dictionary.roots_of(lower) returns others
       and dictionary.analyze(lower) returns lowered
       and dictionary.analyze(word) returns written
+      and dictionary.analyze(mid_sentence) returns first_lowered
       and written == []
+      and (mid_sentence == lower or first_lowered == [])
       and lowered != [] {
     if dictionary.entry_for(word) is not none { bare_root_is_made(dictionary, word) }
-    lowered_roots_have_one_order(found, others, word, written, lowered)
+    lowered_roots_have_one_order(found, others, word, lowered, written, first_lowered)
   }
 }
 
@@ -253,8 +272,14 @@ pub proof fn first_capital_loses_no_root(
   require has_first_lowered(mid_sentence, word)
   claim if grammar.roots_of(word, roots) returns found
       and grammar.roots_of(mid_sentence, roots) returns others {
-    every root in others { if roots.has(root) { found.has(root) } }
+    every root in others {
+      if roots.has(root) { found.has(root) }
+    }
   }
+
+  first_lowering_is_part_of_lowering(mid_sentence, word)
+  first_lowering_settles(mid_sentence, word)
+  if mid_sentence != "" { bare_root_is_possible(grammar, mid_sentence) }
 }
 
 // The same holds with a dictionary.
@@ -262,6 +287,12 @@ pub proof fn first_capital_loses_no_entry(dictionary: Dictionary, word: Text, mi
   require has_first_lowered(mid_sentence, word)
   claim if dictionary.roots_of(word) returns found
       and dictionary.roots_of(mid_sentence) returns others {
-    every root in others { if dictionary.entry_for(root) is not none { found.has(root) } }
+    every root in others {
+      if dictionary.entry_for(root) is not none { found.has(root) }
+    }
   }
+
+  first_lowering_is_part_of_lowering(mid_sentence, word)
+  first_lowering_settles(mid_sentence, word)
+  if dictionary.entry_for(mid_sentence) is not none { bare_root_is_made(dictionary, mid_sentence) }
 }

@@ -12,14 +12,14 @@ const few_root_count = 100
 // This leaves room for noise. A search that went through the entries would be far slower still.
 const slowdown_limit = 5
 
-type TooSlow = many_entries | shared_spelling | no_capitals
+type TooSlow = many_entries | shared_spelling | repeated_spelling
 
 TooSlow is Shown {
   fn text(self) -> Text {
     match self {
       :many_entries => "a word takes longer in a larger dictionary"
       :shared_spelling => "listing a word's roots takes far longer than finding them"
-      :no_capitals => "the roots of a word with no capitals take longer than its analyses"
+      :repeated_spelling => "a word's roots take longer than the analyses of its spellings"
     }
   }
 }
@@ -127,18 +127,23 @@ fn check_shared_spelling(roots: [Text]) {
   if with_capital > finding * 2 * slowdown_limit { fail TooSlow.shared_spelling }
 }
 
-// Checks that a word with no capitals is taken apart just once, since twice would double its time.
-// The calls take turns and the fastest of each counts, so that a busy machine doesn't.
-fn check_no_capitals(label: Str, analyze: fn(Str) -> Size, roots_of: fn(Str) -> Size) {
-  words = List<Text>.filled(20, "mengukurkannya")
+// Checks that each of a word's spellings is taken apart just once. The first is the word as
+// written. The calls take turns and the fastest of each counts, so that a busy machine doesn't.
+fn check_spellings(
+  label: Str,
+  spellings: [Text],
+  analyze: fn(Str) -> Size,
+  roots_of: fn(Str) -> Size,
+) {
+  words = List<Text>.filled(20, spellings[0])
   var finding = 1h, listing = 1h
   for _ in 0..500 {
-    finding = min(finding, time_of(() => words.all(word => analyze(word) == 1)))
+    finding = min(finding, time_of(() => words.all(_ => spellings.sum(word => analyze(word)) == 1)))
     listing = min(listing, time_of(() => words.all(word => roots_of(word) == 1)))
   }
 
   Console.print("{label}: {finding} for 20 words' analyses, and {listing} for their roots")
-  if listing > finding * 3 / 2 { fail TooSlow.no_capitals }
+  if listing > finding * 3 / 2 { fail TooSlow.repeated_spelling }
 }
 
 fn time_of(is_right: fn() -> Bool) -> Duration {
@@ -171,14 +176,19 @@ fn main() {
   grammar = indonesian.grammar()
   sample = indonesian.dictionary()
   known = Set<Text>.of(["ukur"])
-  check_no_capitals(
-    "No capitals, with a list",
-    word => grammar.analyze(word, known).size,
-    word => grammar.roots_of(word, known).size,
-  )
-  check_no_capitals(
-    "No capitals, with a dictionary",
-    word => sample.analyze(word).size,
-    word => sample.roots_of(word).size,
-  )
+  cases: List<List<Text>> = [["mengukurkannya"], ["Mengukurkannya", "mengukurkannya"]]
+  for spellings in cases {
+    check_spellings(
+      "{spellings[0]}, with a list",
+      spellings,
+      word => grammar.analyze(word, known).size,
+      word => grammar.roots_of(word, known).size,
+    )
+    check_spellings(
+      "{spellings[0]}, with a dictionary",
+      spellings,
+      word => sample.analyze(word).size,
+      word => sample.roots_of(word).size,
+    )
+  }
 }

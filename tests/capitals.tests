@@ -130,6 +130,18 @@ test "starting a sentence doesn't lose a root that has a capital" {
   expect roots_among(["Jakarta"], word) == [word]
 }
 
+test "the first character is lowered whole, and no other is" {
+  expect roots_among(["éLok"], "ÉLoknya") == ["éLok"]
+  expect roots_among(["iPad"], "İPadnya") == ["iPad"]
+  expect roots_among(["ⱥB"], "ȺBnya") == ["ⱥB"]
+  expect roots_among(["\"iPad"], "\"IPad") == ["\"IPad"]
+  expect roots_among(["iPad"], "") == [""]
+}
+
+test "a listed root comes before one that's found with its first character lowered" {
+  expect roots_among(["iPad", "İPad", "ipad"], "İPad") == ["İPad", "iPad", "ipad"]
+}
+
 test "starting a sentence doesn't lose the root of an irregular spelling that has a capital" {
   irregular: List<IrregularForm> = [IrregularForm { affixes: ["meN-"], spelling: "mem-PHK" }]
   dictionary = Dictionary(indonesian.grammar(), [DictionaryEntry { root: "PHK", irregular }])
