@@ -37,6 +37,17 @@ test "paired affixes, alone and among others" {
   check("hasil", ["ber-", "ke-an", "-nya", "-lah"], "keberhasilannyalah")
 }
 
+test "se- goes with -i and -kan" {
+  check("tuju", ["se-", "-i"], "setujui")
+  check("tuju", ["se-", "di-", "-i"], "disetujui")
+  check("tuju", ["se-", "meN-", "-i"], "menyetujui")
+  check("imbang", ["se-", "meN-", "-kan"], "menyeimbangkan")
+
+  known = Set<Text>.of(["imbang", "tuju"])
+  expect grammar().roots_of(each("disetujui", "menyetujui", "setujui"), known) == ["tuju"]
+  expect grammar().roots_of("menyeimbangkan", known) == ["imbang"]
+}
+
 test "repetition" {
   check("lari", ["doubled", "ber-"], "berlari-lari")
   check("baca", ["meN-doubled"], "membaca-baca")
