@@ -48,6 +48,22 @@ test "se- goes with -i and -kan" {
   expect grammar().roots_of("menyeimbangkan", known) == ["imbang"]
 }
 
+// Returns the word, or none if it's refused. An empty name stands for no affix.
+fn built(language: Grammar, root: Str, affixes: [Text]) -> Text? {
+  language.build(root, affixes.filter(name => name != "")) catch _ { none }
+}
+
+test "a stem with se- takes just the prefixes and suffixes that a root does" {
+  language = grammar()
+  prefixes = "meN- meN-doubled di- memper- diper- ke-an peN-an peN-doubled-an per-an".words().list()
+  for prefix in [""] + prefixes {
+    for suffix in ["", "-kan", "-i", "-an"] {
+      expect built(language, "tuju", ["se-", prefix, suffix])
+        == built(language, "setuju", [prefix, suffix])
+    }
+  }
+}
+
 test "repetition" {
   check("lari", ["doubled", "ber-"], "berlari-lari")
   check("baca", ["meN-doubled"], "membaca-baca")
