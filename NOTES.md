@@ -88,3 +88,4 @@ None.
   becomes *u*, unless it follows another *o*. The consonants are those of the Filipino alphabet, in
   lower case, with *ñ* and *ng*. A final *d* becomes *r* either way.
 - A Tagalog root that's listed with a glottal stop takes no *h*, and its final *o* becomes *u*.
+- Indonesian se- goes with -i and -kan, with or without a prefix outside it.

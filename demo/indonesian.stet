@@ -68,7 +68,7 @@ pub fn grammar() -> Grammar {
     [Affix("-lah").suffix("lah"), Affix("-kah").suffix("kah")],
   ]
 
-  var forbidden: List<List<Text>> = [["ber-", "-i"], ["se-", "-i"], ["se-", "-kan"]]
+  var forbidden: List<List<Text>> = [["ber-", "-i"]]
   for prefix in ["meN-", "meN-doubled", "di-", "memper-", "diper-", "ter-", "peN-", "peN-doubled"] {
     forbidden.push([prefix, "-an"])
   }

@@ -159,7 +159,7 @@ test "an irregular form may be spelled as the rules would, or as the root is" {
   dictionary = in_indonesian([
     irregular("tulis", [("di-", "ditulis"), ("di- -i", "ditulisi"), ("se-", "tulis")]),
   ])
-  expect ways(dictionary, "ditulisi") == ["tulis + di- + -i"]
+  expect ways(dictionary, "ditulisi") == ["tulis + di- + -i", "tulis + se- + di- + -i"]
   expect ways(dictionary, "tulis") == ["tulis", "tulis + se-"]
   expect dictionary.roots_of("tulis") == ["tulis"]
 }
