@@ -76,6 +76,23 @@ test "a forbidden combination doesn't add a false root" {
   expect grammar().roots_of("memberikan", Set<Text>.of(["beri", "berik"])) == ["beri"]
 }
 
+test "meN- and di- go outside ber- only with -kan" {
+  language = grammar()
+  known = Set<Text>.of(["beri", "daya", "ikan", "laku"])
+  expect language.roots_of(each("memberikan", "diberikan"), known) == ["beri"]
+  expect language.roots_of("berikan", known) == ["beri", "ikan"]
+  expect language.roots_of(each("memberlakukan", "diberlakukan"), known) == ["laku"]
+  expect language.roots_of("memberdayakannya", known) == ["daya"]
+}
+
+test "meN- and di- never go outside peN-" {
+  language = grammar()
+  known = Set<Text>.of(["tulis"])
+  expect language.build("tulis", ["peN-", "meN-"]) fails :forbidden(_)
+  for word in ["memenulis", "dipenulis"] { expect language.roots_of(word, known) == [word] }
+  for word in ["penulis", "menulis"] { expect language.roots_of(word, known) == ["tulis"] }
+}
+
 test "a doubled root keeps the nasal of meN- in both halves" {
   known = Set<Text>.of(["cat", "kira", "pukul", "tari"])
   expect grammar().roots_of("menari-nari", known) == ["tari"]

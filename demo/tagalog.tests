@@ -89,6 +89,13 @@ test "a root that starts with ma isn't mistaken for maN- under an infix" {
   expect grammar().roots_of("minamana", Set<Text>.of(["mana", "pana"])) == ["mana"]
 }
 
+test "-um- never goes with -an, though mag- and -in- do" {
+  expect grammar().build("sulat", ["-um-", "-an"]) fails :forbidden(_)
+  expect grammar().roots_of("sumulatan", Set<Text>.of(["sulat"])) == ["sumulatan"]
+  check("sulat", ["-an", "mag-"], "magsulatan")
+  check("sulat", ["-an", "-in-"], "sinulatan")
+}
+
 test "no verb has two voices" {
   actor: List<Text> = ["-um-", "mag-", "nag-", "maN-", "maN-CV-"]
   language = grammar()
