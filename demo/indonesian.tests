@@ -93,6 +93,29 @@ test "meN- and di- never go outside peN-" {
   for word in ["penulis", "menulis"] { expect language.roots_of(word, known) == ["tulis"] }
 }
 
+// The words are spelled in two steps, so that this doesn't depend on the names of their affixes.
+test "a verb has the root under its inner prefix just when those prefixes go together" {
+  inner = each("ber-", "peN-", "peN-doubled", "ter-", "se-")
+  outer = each("meN-", "meN-doubled", "di-")
+  language = grammar()
+  for root in ["laku", "ajar", "kerja", "renang"] {
+    for copied in ["", "doubled", "Ce-"] {
+      stem = built(language, root, [copied, inner]) else continue
+      for suffix in ["", "-kan", "-i"] {
+        goes_outside = match inner {
+          "ber-" => suffix == "-kan"
+          "peN-" | "peN-doubled" => false
+          else => true
+        }
+
+        is_word = goes_outside and (copied != "doubled" or outer == "di-")
+        word = built(language, stem, [outer, suffix, "-nya"]) else panic("these fit any stem")
+        expect language.roots_of(word, Set<Text>.of([root])) == [if is_word { root } else { word }]
+      }
+    }
+  }
+}
+
 test "a doubled root keeps the nasal of meN- in both halves" {
   known = Set<Text>.of(["cat", "kira", "pukul", "tari"])
   expect grammar().roots_of("menari-nari", known) == ["tari"]

@@ -109,6 +109,18 @@ test "no verb has two voices" {
   }
 }
 
+test "each suffix goes with just the voices that can have it" {
+  (suffix, voices) = each(("-in", ""), ("-an", "mag- nag- maN- maN-CV- -in-"))
+  language = grammar()
+  for voice in ["-um-", "mag-", "nag-", "maN-", "maN-CV-", "-in-", "i-"] {
+    if voices.words().has(voice) {
+      expect language.build("sulat", [suffix, voice]) succeeds
+    } else {
+      expect language.build("sulat", [suffix, voice]) fails :forbidden(_)
+    }
+  }
+}
+
 test "the sample dictionary finds irregular words, and not those that an entry rules out" {
   sample = dictionary()
   expect sample.roots_of(each("bilhin", "bibilhin", "binilhan", "bumili")) == ["bili"]
