@@ -1,7 +1,11 @@
 # Notes
 
 ## Open questions
-None.
+- May the order of a word's roots change along with the names of its affixes? A forbidden
+  combination can't say "only with -kan", so *member-kan* and *diber-kan* are paired affixes, and
+  each counts as one. With *beres* and *es* listed, *membereskan* gives es, beres, where counting
+  ber-, meN- and -kan as three would put beres first. That would take a new kind of rule in
+  `Grammar`, so for now the fewest affixes decide, as everywhere else.
 
 ## Rules that must always hold
 1. Every analysis that I get back rebuilds exactly the word that I gave, from one of my roots.
@@ -89,3 +93,7 @@ None.
   lower case, with *ñ* and *ng*. A final *d* becomes *r* either way.
 - A Tagalog root that's listed with a glottal stop takes no *h*, and its final *o* becomes *u*.
 - Indonesian se- goes with -i and -kan, with or without a prefix outside it.
+- meN-, meN-doubled and di- go outside ber- only with -kan. Such a word has one paired affix in place
+  of the three: member-kan, member-doubled-kan or diber-kan. They never go outside peN- or
+  peN-doubled. memper- and diper- are affixes of their own, and may go outside any inner prefix.
+- Tagalog -um- never goes with -an, but mag- does.

@@ -44,6 +44,11 @@ fn main() {
 demo/main.stet is a longer program. Its grammars, demo/indonesian.stet and demo/tagalog.stet, are
 samples to copy and extend, and each has a small dictionary.
 
+In the Indonesian sample, meN- and di- go outside ber- only with -kan, so *memberlakukan* is *laku*
+with one paired affix, `member-kan`. `member-doubled-kan` and `diber-kan` are like it. Use those
+names in `build` and in a dictionary's entries, since what an entry says of `ber-` or `-kan` doesn't
+cover them.
+
 Tagalog spelling doesn't show a final glottal stop, so the sample knows of one only in the roots
 that it lists: *bata*, *laro*, *luto*, *turo* and *upo*. Any other root that ends in a vowel takes
 an *h* before a suffix, until you add it to that list or give it an irregular form. Loanwords that

@@ -29,11 +29,8 @@ fn nasal(start: Str) -> List<Form> {
 
 // A nasal that has become part of the root is doubled with it, as in me-nari-nari, and any other
 // isn't, as in mem-baca-baca.
-fn doubled_with_nasal(name: Str, start: Str) -> Affix {
-  Affix(name)
-    .prefix_forms(merged_nasal("") + [Form("")])
-    .repeat(:whole, "-")
-    .prefix_forms(nasal(start))
+fn doubled_with_nasal(take affix: Affix, start: Str) -> Affix {
+  affix.prefix_forms(merged_nasal("") + [Form("")]).repeat(:whole, "-").prefix_forms(nasal(start))
 }
 
 // The forms of ber- or per-, where `start` is "be" or "pe".
@@ -41,26 +38,32 @@ fn with_r(start: Str) -> List<Form> {
   [Form("{start}l", stems: ["ajar"]), Form(start, beside: ["r", "kerja"]), Form("{start}r")]
 }
 
+fn ber(name: Str) -> Affix { Affix(name).prefix_forms(with_r("be")) }
+
 pub fn grammar() -> Grammar {
   layers: List<List<Affix>> = [
     [Affix("doubled").repeat(:whole, "-"), Affix("Ce-").repeat(:first_consonant, "e")],
     [
-      Affix("ber-").prefix_forms(with_r("be")),
+      ber("ber-"),
       Affix("peN-").prefix_forms(nasal("pe")),
-      doubled_with_nasal("peN-doubled", "pe"),
+      doubled_with_nasal(Affix("peN-doubled"), "pe"),
       Affix("ter-").prefix_forms([Form("te", beside: ["r"]), Form("ter")]),
       Affix("se-").prefix("se"),
     ],
     [
       Affix("meN-").prefix_forms(nasal("me")),
-      doubled_with_nasal("meN-doubled", "me"),
+      doubled_with_nasal(Affix("meN-doubled"), "me"),
       Affix("di-").prefix("di"),
       // The p of per- is never swallowed, so these aren't just meN- and di- before it.
       Affix("memper-").prefix_forms(with_r("pe")).prefix("mem"),
       Affix("diper-").prefix_forms(with_r("pe")).prefix("di"),
+      // meN- and di- go outside ber- only with -kan, so the three are added together.
+      ber("member-kan").prefix_forms(nasal("me")).suffix("kan"),
+      doubled_with_nasal(ber("member-doubled-kan"), "me").suffix("kan"),
+      ber("diber-kan").prefix("di").suffix("kan"),
       Affix("ke-an").prefix("ke").suffix("an"),
       Affix("peN-an").prefix_forms(nasal("pe")).suffix("an"),
-      doubled_with_nasal("peN-doubled-an", "pe").suffix("an"),
+      doubled_with_nasal(Affix("peN-doubled-an"), "pe").suffix("an"),
       Affix("per-an").prefix_forms(with_r("pe")).suffix("an"),
     ],
     [Affix("-kan").suffix("kan"), Affix("-i").suffix("i"), Affix("-an").suffix("an")],
@@ -73,12 +76,25 @@ pub fn grammar() -> Grammar {
     forbidden.push([prefix, "-an"])
   }
 
-  for pair in ["ke-an", "peN-an", "peN-doubled-an", "per-an"] {
+  for outer in ["meN-", "meN-doubled", "di-"] {
+    for inner in ["ber-", "peN-", "peN-doubled"] { forbidden.push([inner, outer]) }
+  }
+
+  // These have ber- in them, so they take the place of its whole layer.
+  with_ber: List<Text> = ["member-kan", "member-doubled-kan", "diber-kan"]
+  for pair in with_ber {
+    for inner in layers[1] { forbidden.push([inner.name, pair]) }
+  }
+
+  for pair in with_ber + ["ke-an", "peN-an", "peN-doubled-an", "per-an"] {
     for suffix in ["-kan", "-i", "-an"] { forbidden.push([pair, suffix]) }
   }
 
   // Doubling a root before its nasal is added would leave the nasal out of the copy.
-  for affix in ["meN-", "meN-doubled", "peN-", "peN-doubled", "peN-an", "peN-doubled-an"] {
+  for affix in [
+    "meN-", "meN-doubled", "member-kan", "member-doubled-kan", "peN-", "peN-doubled", "peN-an",
+    "peN-doubled-an",
+  ] {
     forbidden.push(["doubled", affix])
   }
 
@@ -89,7 +105,10 @@ pub fn grammar() -> Grammar {
 pub fn dictionary() -> Dictionary {
   Dictionary(grammar(), [
     DictionaryEntry { root: "dasar" },
-    DictionaryEntry { root: "datang", forbidden: [["ber-", "-kan"]] },
+    DictionaryEntry {
+      root: "datang",
+      forbidden: [["ber-", "-kan"], ["member-kan"], ["member-doubled-kan"], ["diber-kan"]],
+    },
     DictionaryEntry { root: "kukur", takes: ["-nya"] },
     DictionaryEntry {
       root: "sayur",

@@ -34,6 +34,8 @@ test "paired affixes, alone and among others" {
   check("tulis", ["peN-an"], "penulisan")
   check("pimpin", ["peN-", "ke-an"], "kepemimpinan")
   check("daya", ["ber-", "peN-an"], "pemberdayaan")
+  check("daya", ["member-kan", "-nya"], "memberdayakannya")
+  check("laku", ["diber-kan"], "diberlakukan")
   check("hasil", ["ber-", "ke-an", "-nya", "-lah"], "keberhasilannyalah")
 }
 
@@ -110,7 +112,10 @@ test "a verb has the root under its inner prefix just when those prefixes go tog
 
         is_word = goes_outside and (copied != "doubled" or outer == "di-")
         word = built(language, stem, [outer, suffix, "-nya"]) else panic("these fit any stem")
-        expect language.roots_of(word, Set<Text>.of([root])) == [if is_word { root } else { word }]
+
+        // Before an r, diper- is spelled like di- outside peN-.
+        ways = language.analyze(word, Set<Text>.of([root]))
+        expect ways.count(way => not way.affixes.has("diper-")) == if is_word { 1 } else { 0 }
       }
     }
   }
@@ -154,4 +159,6 @@ test "the sample dictionary finds irregular words, and not those that an entry r
   expect sample.roots_of(each("mengetahui", "pengetahuan")) == ["tahu"]
   expect sample.roots_of("petani") == ["tani"]
   expect sample.analyze("berdatangkan") == []
+  expect sample.analyze(each("memberdatangkan", "memberdatang-berdatangkan", "diberdatangkan"))
+    == []
 }

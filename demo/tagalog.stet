@@ -80,6 +80,9 @@ pub fn grammar() -> Grammar {
     for other in ["-in", "i-"] { forbidden.push([actor, other]) }
   }
 
+  // Unlike mag-, as in magsulatan, -um- never goes with -an.
+  forbidden.push(["-um-", "-an"])
+
   // The affixes of one layer already exclude each other, but maN- is in an earlier one than these.
   for actor in ["maN-", "maN-CV-"] {
     for other in ["-um-", "-in-", "mag-", "nag-"] { forbidden.push([actor, other]) }
