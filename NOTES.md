@@ -31,7 +31,7 @@
 - Answers go by fewest affixes, then by root, then by the affixes' names.
 - Forms match letters, so one may swallow half of a digraph. With *kh* declared,
   `Form("meng", replaces: "k")` makes *menghawatir* of *khawatir*.
-- A search never gives up, however much it has to try.
+- A search never gives up, however much time or memory it takes.
 - A vowel is one character. Sundanese *eu* counts as two, and a combining accent as a letter of its
   own, so a repetition or an infix can split them.
 - An empty root is never matched, so a blank line in a list of roots doesn't make a word of an affix.

@@ -66,6 +66,21 @@ form. Otherwise the sample builds and recognizes only *kontrulin*.
 Text is compared character by character, so normalize your words, roots and affixes in the same way,
 as with `unicode.nfc`.
 
+### Time and memory
+
+**A grammar from a stranger isn't safe to search with.** A search keeps every way to peel affixes
+off the word, and has no cap. Its time and its memory can both multiply with each layer, or with
+each change of a single affix, even for a short or unknown word. Forbidding the combinations doesn't
+help, since they're only ruled out at the end. All of this goes for a dictionary too.
+
+| The grammar | The word | Time | Memory |
+|-|-|-|-|
+| Eleven layers, each of three suffixes that replace any final vowel | *kata* | 5 s | over 1 GB |
+| One affix that drops any final vowel nine times, and then adds *an* | *katan* | 0.6 s | 470 MB |
+| Twenty-two layers of affixes with no letters, with every pair forbidden | *kata* | 2 s | 740 MB |
+
+A few more layers or changes would fill a machine's memory, and take your program down.
+
 ### Capitals
 
 Write your roots, affixes and irregular spellings in lower case. Then you needn't lower-case a word
@@ -234,7 +249,8 @@ always end.
 
 ## Where the proofs stop
 
-- They don't limit time or memory, and say nothing about a call that runs out of memory.
+- They don't limit time or memory, and say nothing about a call that runs out of memory, as a search
+  can (see "Time and memory").
 - The letters that a change makes are proved against definitions that share no code with it: the
   `spec fn`s in change.stet, form.stet, infix.stet, repetition.stet and sounds.stet. That those
   match the tables above is tested, on real words and against a slow model on generated grammars.
@@ -252,18 +268,16 @@ always end.
 - That the order of roots and names is that of their code points.
 - That nothing fits a spelling that has capitals, if your roots, affixes and irregular spellings
   have none.
-- The sample grammars and dictionaries, on a few dozen words. They haven't been checked against a
-  corpus, and they miss some common words, such as *pelajar* and *berkelanjutan*.
-- Speed. With the sample grammars and 100,000 roots, a word took up to 20 microseconds on average,
-  and one of two million letters up to about 0.1 s. The time grows in step with each list in a
-  grammar, as long as there are few ways to peel affixes off the word.
+- The sample grammars and dictionaries, on a few dozen words, and on made-up ones for Tagalog's
+  suffixes and for which affixes go together. They haven't been checked against a corpus, and they
+  miss some common words, such as *pelajar* and *berkelanjutan*.
+- Speed. With the sample grammars and 100,000 roots, a word took up to 20 microseconds on average.
+  One of two million letters took under 0.1 s with few affixes to peel, but *pengepeng*, two million
+  *k* and *anannyalah* took about 0.9 s and 250 MB, and twice as long with capitals. The time grows
+  in step with each list in a grammar, as long as there are few ways to peel affixes off the word.
 - A dictionary's speed. A word took about as long among 100,000 entries with irregular forms as
   among 100. Each entry that shares a spelling with the word's stem is checked, though, so with one
   irregular spelling for all 100,000, a word that had it took up to about 0.1 s.
 - The speed of `roots_of` with capitals. Each different spelling is taken apart once. So a word with
   no capitals is taken apart once, one with only a first capital twice, and any other up to three
   times.
-
-Layers whose affixes look alike, or add no letters, multiply those ways, even for a short or unknown
-word. Twenty layers of the same suffix took 0.4 s on a word that repeats it. Ten layers, each of
-three suffixes that replace any final vowel, took about as long on a word of four letters.
