@@ -68,11 +68,9 @@ proof fn first_lowering_settles(text: Text, word: Text) {
   claim if lower_first(text) returns twice { twice == text }
 
   unicode.utf8_round_trips_text(text)
-  if lower_first(word) returns once { unicode.utf8_round_trips_text(once) }
   if lower_first(text) returns twice {
     if word.char_list().first() is some(first) { lowered_character_stays(first) }
     prove utf8_chars(twice) == utf8_chars(text)
-    unicode.utf8_round_trips_text(twice)
   }
 }
 
