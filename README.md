@@ -47,7 +47,8 @@ samples to copy and extend, and each has a small dictionary.
 In the Indonesian sample, meN- and di- go outside ber- only with -kan, so *memberlakukan* is *laku*
 with one paired affix, `member-kan`. `member-doubled-kan` and `diber-kan` are like it. Use those
 names in `build` and in a dictionary's entries, since what an entry says of `ber-` or `-kan` doesn't
-cover them.
+cover them. A paired affix counts as one, so with *beres* and *es* listed, *membereskan* gives es and
+then beres.
 
 Tagalog spelling doesn't show a final glottal stop, so the sample knows of one only in the roots
 that it lists: *bata*, *laro*, *luto*, *turo* and *upo*. Any other root that ends in a vowel takes
@@ -64,7 +65,8 @@ form. Otherwise the sample builds and recognizes only *kontrulin*.
 | `roots_of(word, roots)` | Just the roots, in that order and once each, or the whole word if it's unknown. It looks the word up in lower case too. Use it on both the documents and the query. |
 
 Text is compared character by character, so normalize your words, roots and affixes in the same way,
-as with `unicode.nfc`.
+as with `unicode.nfc`. Roots and names are ordered by their code points, and not by any language's
+alphabet.
 
 ### Time and memory
 
