@@ -194,6 +194,27 @@ test "an infix in a later layer goes into the repeated part" {
   expect repeating.analyze("susumulat", roots("sulat")) == []
 }
 
+test "a form may swallow half of a digraph" {
+  forms = [Form("meng", replaces: "k")]
+  swallowing = Grammar(Sounds("aeiou", digraphs: ["kh"]), [[Affix("meN-").prefix_forms(forms)]])
+  expect swallowing.build("khawatir", ["meN-"]) == "menghawatir"
+  expect swallowing.roots_of("menghawatir", roots("khawatir")) == ["khawatir"]
+}
+
+test "a vowel is one character, so a repetition splits Sundanese eu" {
+  repeating = Grammar(latin(), [[Affix("CV-").repeat(:consonant_and_vowel)]])
+  expect repeating.build("beureum", ["CV-"]) == "bebeureum"
+  expect repeating.roots_of("bebeureum", roots("beureum")) == ["beureum"]
+  expect repeating.roots_of("beubeureum", roots("beureum")) == ["beubeureum"]
+}
+
+test "a form with no text may swallow a whole stem, and the empty word is then taken apart" {
+  dropping = Grammar(latin(), [[Affix("drop").suffix_forms([Form("", replaces: "a")])]])
+  expect dropping.build("a", ["drop"]) == ""
+  expect dropping.analyze("", roots("a")) == [Analysis { root: "a", affixes: ["drop"] }]
+  expect dropping.roots_of("", roots("a")) == ["a"]
+}
+
 fn grammar_message(error: GrammarError) -> Text { "{error}" }
 
 test grammar_message {

@@ -1,4 +1,5 @@
 import affixes { Analysis }
+import unicode
 
 // Checks that the affixes make `word` of `root`, and that `word` is taken apart into them again.
 fn check(root: Str, affixes: List<Text>, word: Str) {
@@ -87,6 +88,15 @@ test "meN- and di- go outside ber- only with -kan" {
   expect language.roots_of("memberdayakannya", known) == ["daya"]
 }
 
+test "a paired affix counts as one when the answers are put in order" {
+  known = Set<Text>.of(["beres", "es"])
+  expect grammar().analyze("membereskan", known) == [
+    Analysis { root: "es", affixes: ["member-kan"] },
+    Analysis { root: "beres", affixes: ["meN-", "-kan"] },
+  ]
+  expect grammar().roots_of(each("membereskan", "Membereskan"), known) == ["es", "beres"]
+}
+
 test "meN- and di- never go outside peN-" {
   language = grammar()
   known = Set<Text>.of(["tulis"])
@@ -148,6 +158,16 @@ test "under a nasal, the second half of a doubled word is the end of the first" 
       }
     }
   }
+}
+
+test "a hyphen that isn't exactly the joiner hides a word's root, even once it's normalized" {
+  known = Set<Text>.of(["anak", "tulis"])
+  expect grammar().roots_of("anak-anak", known) == ["anak"]
+
+  // These have a non-breaking hyphen, an en dash and a soft hyphen.
+  typeset = each("anak\u{2011}anak", "anak\u{2013}anak", "menu\u{ad}lis")
+  word = each(Text(typeset), unicode.nfc(typeset))
+  expect grammar().roots_of(word, known) == [word]
 }
 
 test "the sample dictionary finds irregular words, and not those that an entry rules out" {

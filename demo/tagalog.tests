@@ -46,6 +46,19 @@ test "an o before the last consonant becomes u, unless it follows another o" {
   expect grammar().roots_of("sagotin", Set<Text>.of(["sagot"])) == ["sagotin"]
 }
 
+test "a word keeps its o only if it's listed, whether or not it's a loanword" {
+  check("kontrol", ["-in"], "kontrulin")
+  check("suot", ["ka-an"], "kasuutan")
+  for word in ["kontrolin", "kasuotan"] {
+    expect grammar().roots_of(word, Set<Text>.of(["kontrol", "suot"])) == [word]
+  }
+
+  irregular: List<IrregularForm> = [IrregularForm { affixes: ["ka-an"], spelling: "kasuotan" }]
+  listed = Dictionary(grammar(), [DictionaryEntry { root: "suot", irregular }])
+  expect listed.roots_of("kasuotan") == ["suot"]
+  expect listed.roots_of("kasuutan") == ["kasuutan"]
+}
+
 test "a root that ends in a glottal stop takes no h" {
   check("laro", ["-an"], "laruan")
   check("upo", ["-an"], "upuan")

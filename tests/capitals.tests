@@ -60,6 +60,12 @@ test "each character is lowered on its own, and isn't folded" {
   expect roots_among(["ⱥ"], "Ⱥnya") == ["ⱥ"]
 }
 
+test "a capital that lowers to another letter than the root's hides that root" {
+  expect roots_among(["kız"], "Kız") == ["kız"]
+  expect roots_among(["kız"], "KIZ") == ["KIZ"]
+  expect roots_among(["οδος"], "ΟΔΟΣ") == ["ΟΔΟΣ"]
+}
+
 test "building and analyzing match case exactly" {
   grammar = indonesian.grammar()
   listed = Set<Text>.of(["tulis"])

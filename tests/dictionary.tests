@@ -54,6 +54,16 @@ test "a root that takes nothing is still a word" {
   check_whole(dictionary, "kukurnya")
 }
 
+test "taking a paired affix and taking its parts are separate choices" {
+  parts = in_indonesian([DictionaryEntry { root: "laku", takes: ["ber-", "meN-", "-kan"] }])
+  expect parts.roots_of(each("berlaku", "melakukan")) == ["laku"]
+  check_whole(parts, "memberlakukan")
+
+  pair = in_indonesian([DictionaryEntry { root: "laku", takes: ["member-kan"] }])
+  expect pair.roots_of("memberlakukan") == ["laku"]
+  for word in ["berlaku", "melakukan"] { check_whole(pair, word) }
+}
+
 test "an entry forbids a combination for its own root alone" {
   datang = DictionaryEntry { root: "datang", forbidden: [["ber-", "-kan"]] }
   dictionary = in_indonesian([datang, plain("dasar")])
