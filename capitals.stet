@@ -1,8 +1,52 @@
-// Lists the roots of a word that has capitals. It's taken apart in lower case, and also as it's
-// written, since a root or an affix may have a capital of its own, as in Bali or kasih-Nya. Such a
-// word may start a sentence, so it's taken apart with only its first character lowered too.
+// Lists the roots of a word that may have capitals, for both a list and a dictionary. It's taken
+// apart in lower case, and also as it's written, since a root or an affix may have a capital of its
+// own, as in Bali or kasih-Nya. Such a word may start a sentence, so it's taken apart with only its
+// first character lowered too.
 
 part of affixes
+
+// The analyses of each spelling of a word.
+type Readings { lowered: List<Analysis>, written: List<Analysis>, first_lowered: List<Analysis> }
+
+// Does the work of both `roots_of`. It's inline so that their proofs know what `analyze` claims.
+inline fn roots_of_spellings(word: Str, analyze: fn(Str) -> List<Analysis>) -> List<Text> {
+  written = analyze(word)
+  lowered_word = unicode.lower_simple(word)
+  first_lowered_word = lower_first(word)
+  proof first_lowering_is_part_of_lowering(first_lowered_word, word)
+
+  // No spelling is taken apart twice.
+  if lowered_word == word { return roots_or_word(written, word) }
+
+  is_repeat = first_lowered_word == word or first_lowered_word == lowered_word
+  readings = Readings {
+    lowered: analyze(lowered_word),
+    written,
+    first_lowered: if is_repeat { [] } else { analyze(first_lowered_word) },
+  }
+
+  readings.roots(word)
+}
+
+// Returns the roots of all three spellings, once each, or the word if there are none.
+fn Readings.roots(self, word: Str) -> List<Text> {
+  claim @are_roots_or_word(result, word)
+  claim @is_ranked_with_capitals(result, word)
+
+  // A root that fits several spellings takes its place from lower case, or else as it's written.
+  others = merge_analyses(preferred: @written, others: @first_lowered)
+  analyses = merge_analyses(preferred: @lowered, others: others)
+  found = roots_or_word(analyses, word)
+  proof merging_keeps_ranks(others, @written, @first_lowered)
+  proof merging_keeps_ranks(analyses, @lowered, others)
+  prove @are_roots_or_word(found, word)
+  prove if found.size > 1 {
+    every root in found { (fewest_affixes(root, analyses), root) == @rank(root) }
+  }
+
+  // A listed root is its own first root, though spelling alone would put izmir before İzmir.
+  if found.find(word) is some(at) { [Text(word)] + found[..at] + found[at + 1..] } else { found }
+}
 
 fn lower_first(word: Str) -> Text {
   claim has_first_lowered(result, word)
@@ -10,32 +54,6 @@ fn lower_first(word: Str) -> Text {
   var letters = word.char_list()
   if letters.first() is some(first) { letters[0] = unicode.lower_char(first) }
   Text.from_chars(letters)
-}
-
-// Returns the roots of all three lists of analyses, once each, or the word if there are none.
-fn roots_with_capitals(
-  word: Str,
-  lowered: [Analysis],
-  written: [Analysis],
-  first_lowered: [Analysis],
-) -> List<Text> {
-  claim are_roots_or_word(result, word, lowered, written, first_lowered)
-  claim is_ranked_with_capitals(result, word, lowered, written, first_lowered)
-
-  others = merge_analyses(written, first_lowered)
-  analyses = merge_analyses(lowered, others)
-  found = roots_or_word(analyses, word)
-  proof merging_keeps_ranks(others, written, first_lowered)
-  proof merging_keeps_ranks(analyses, lowered, others)
-  prove are_roots_or_word(found, word, lowered, written, first_lowered)
-  prove if found.size > 1 {
-    every root in found {
-      (fewest_affixes(root, analyses), root) == rank(root, lowered, written, first_lowered)
-    }
-  }
-
-  // A listed root is its own first root, though spelling alone would put izmir before İzmir.
-  if found.find(word) is some(at) { [Text(word)] + found[..at] + found[at + 1..] } else { found }
 }
 
 // Returns the preferred analyses, and those of the others that have new roots, in the usual order.
@@ -57,20 +75,15 @@ spec fn has_first_lowered(text: Str, word: Str) -> Bool {
   spells([unicode.lower_char(first)] + letters[1..], text)
 }
 
-// Whether `found` has the roots of all three lists and no others, or is the word if there are none.
-spec fn are_roots_or_word(
-  found: [Text],
-  word: Str,
-  lowered: [Analysis],
-  written: [Analysis],
-  first_lowered: [Analysis],
-) -> Bool {
-  if lowered.is_empty() and written.is_empty() and first_lowered.is_empty() {
+// Whether `found` has the roots of all three spellings and no others, or is the word if there are
+// none.
+spec fn Readings.are_roots_or_word(self, found: [Text], word: Str) -> Bool {
+  if @lowered.is_empty() and @written.is_empty() and @first_lowered.is_empty() {
     found == [word]
   } else {
     every root: Text {
       found.has(root)
-        == (has_root(lowered, root) or has_root(written, root) or has_root(first_lowered, root))
+        == (has_root(@lowered, root) or has_root(@written, root) or has_root(@first_lowered, root))
     }
   }
 }
@@ -81,30 +94,17 @@ spec fn has_root(analyses: [Analysis], root: Text) -> Bool {
 
 // Whether no root but the first is the word itself, and the others go by fewest affixes and then by
 // spelling.
-spec fn is_ranked_with_capitals(
-  found: [Text],
-  word: Str,
-  lowered: [Analysis],
-  written: [Analysis],
-  first_lowered: [Analysis],
-) -> Bool {
+spec fn Readings.is_ranked_with_capitals(self, found: [Text], word: Str) -> Bool {
   every j in 0..found.size {
     every i in 0..j {
-      found[j] != word
-        and (found[i] == word
-          or rank(found[i], lowered, written, first_lowered)
-            < rank(found[j], lowered, written, first_lowered))
+      found[j] != word and (found[i] == word or @rank(found[i]) < @rank(found[j]))
     }
   }
 }
 
-// A root's affixes are counted in the first of the three lists that has it.
-spec fn rank(
-  root: Text,
-  lowered: [Analysis],
-  written: [Analysis],
-  first_lowered: [Analysis],
-) -> (Int, Text) {
-  if has_root(lowered, root) { return (fewest_affixes(root, lowered), root) }
-  (fewest_affixes(root, if has_root(written, root) { written } else { first_lowered }), root)
+// A root's affixes are counted in lower case if it fits that, and failing that as it's written.
+spec fn Readings.rank(self, root: Text) -> (Int, Text) {
+  if has_root(@lowered, root) { return (fewest_affixes(root, @lowered), root) }
+  if has_root(@written, root) { return (fewest_affixes(root, @written), root) }
+  (fewest_affixes(root, @first_lowered), root)
 }

@@ -142,9 +142,11 @@ pub fn Dictionary.analyze(self, word: Str) -> List<Analysis> {
 
 // Returns the words to index or search for in place of `word`, as `Grammar.roots_of` does.
 pub fn Dictionary.roots_of(self, word: Str) -> List<Text> {
-  spec lowered = @analyze(unicode.lower_simple(word))
-  spec written = @analyze(word)
-  spec first_lowered = @analyze(lower_first(word))
+  spec readings = Readings {
+    lowered: @analyze(unicode.lower_simple(word)),
+    written: @analyze(word),
+    first_lowered: @analyze(lower_first(word)),
+  }
 
   claim terminates
 
@@ -154,22 +156,14 @@ pub fn Dictionary.roots_of(self, word: Str) -> List<Text> {
   claim @analyze(lower_first(word)) returns _
 
   // An unknown word stays whole, and a known one gives just the roots that fit, in their order.
-  claim are_roots_or_word(result, word, lowered, written, first_lowered)
+  claim readings.are_roots_or_word(result, word)
   claim if unicode.lower_simple(word) == word {
-    is_ranked(result, written)
+    is_ranked(result, readings.written)
   } else {
-    is_ranked_with_capitals(result, word, lowered, written, first_lowered)
+    readings.is_ranked_with_capitals(result, word)
   }
 
-  analyses = @analyze(word)
-  lower = unicode.lower_simple(word)
-  mid_sentence = lower_first(word)
-  proof first_lowering_is_part_of_lowering(mid_sentence, word)
-  if lower == word { return roots_or_word(analyses, word) }
-
-  // No spelling is taken apart twice.
-  more = if mid_sentence == word or mid_sentence == lower { [] } else { @analyze(mid_sentence) }
-  roots_with_capitals(word, @analyze(lower), analyses, more)
+  roots_of_spellings(word, spelling => @analyze(spelling))
 }
 
 // Reads the stem that the grammar found as a root, and as each irregular form that's spelled so.

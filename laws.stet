@@ -229,7 +229,7 @@ pub proof fn capitals_lose_no_root(grammar: Grammar, word: Text, roots: Set<Text
       and written == []
       and (mid_sentence == lower or first_lowered == [])
       and lowered != [] {
-    lowered_roots_have_one_order(found, others, word, lowered, written, first_lowered)
+    lowered_roots_have_one_order(found, others, word, Readings { lowered, written, first_lowered })
   }
 }
 
@@ -258,7 +258,7 @@ pub proof fn capitals_lose_no_entry(dictionary: Dictionary, word: Text) {
       and (mid_sentence == lower or first_lowered == [])
       and lowered != [] {
     if dictionary.entry_for(word) is not none { bare_root_is_made(dictionary, word) }
-    lowered_roots_have_one_order(found, others, word, lowered, written, first_lowered)
+    lowered_roots_have_one_order(found, others, word, Readings { lowered, written, first_lowered })
   }
 }
 

@@ -77,9 +77,11 @@ pub fn Grammar.analyze(self, word: Str, roots: Set<Text>) -> List<Analysis> {
 // lower case, in that order and once each, along with any that fit it only as it's written or
 // with just its first character lowered. An unknown word is returned whole, capitals and all.
 pub fn Grammar.roots_of(self, word: Str, roots: Set<Text>) -> List<Text> {
-  spec lowered = @analyze(unicode.lower_simple(word), roots)
-  spec written = @analyze(word, roots)
-  spec first_lowered = @analyze(lower_first(word), roots)
+  spec readings = Readings {
+    lowered: @analyze(unicode.lower_simple(word), roots),
+    written: @analyze(word, roots),
+    first_lowered: @analyze(lower_first(word), roots),
+  }
 
   claim terminates
 
@@ -89,29 +91,16 @@ pub fn Grammar.roots_of(self, word: Str, roots: Set<Text>) -> List<Text> {
   claim @analyze(lower_first(word), roots) returns _
 
   // An unknown word stays whole, and a known one gives just the roots that fit.
-  claim are_roots_or_word(result, word, lowered, written, first_lowered)
+  claim readings.are_roots_or_word(result, word)
 
   // The roots that need the fewest affixes come first, ties go by spelling, and none is repeated.
   claim if unicode.lower_simple(word) == word {
-    is_ranked(result, written)
+    is_ranked(result, readings.written)
   } else {
-    is_ranked_with_capitals(result, word, lowered, written, first_lowered)
+    readings.is_ranked_with_capitals(result, word)
   }
 
-  analyses = @analyze(word, roots)
-  lower = unicode.lower_simple(word)
-  mid_sentence = lower_first(word)
-  proof first_lowering_is_part_of_lowering(mid_sentence, word)
-  if lower == word { return roots_or_word(analyses, word) }
-
-  // No spelling is taken apart twice.
-  more = if mid_sentence == word or mid_sentence == lower {
-    []
-  } else {
-    @analyze(mid_sentence, roots)
-  }
-
-  roots_with_capitals(word, @analyze(lower, roots), analyses, more)
+  roots_of_spellings(word, spelling => @analyze(spelling, roots))
 }
 
 // Returns the roots of the analyses, once each, or the word if there are none.

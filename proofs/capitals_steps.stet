@@ -92,17 +92,15 @@ proof fn lowered_roots_have_one_order(
   found: [Text],
   others: [Text],
   word: Text,
-  lowered: [Analysis],
-  written: [Analysis],
-  first_lowered: [Analysis],
+  readings: Readings,
 ) {
-  require not has_root(lowered, word)
-  require every root: Text { found.has(root) == has_root(lowered, root) }
-  require every root: Text { others.has(root) == has_root(lowered, root) }
-  require is_ranked_with_capitals(found, word, lowered, written, first_lowered)
-  require is_ranked(others, lowered)
+  require not has_root(readings.lowered, word)
+  require every root: Text { found.has(root) == has_root(readings.lowered, root) }
+  require every root: Text { others.has(root) == has_root(readings.lowered, root) }
+  require readings.is_ranked_with_capitals(found, word)
+  require is_ranked(others, readings.lowered)
   claim found == others
 
-  prove every root in found { has_root(lowered, root) and root != word }
-  prove is_ranked(found, lowered)
+  prove every root in found { has_root(readings.lowered, root) and root != word }
+  prove is_ranked(found, readings.lowered)
 }
