@@ -29,12 +29,16 @@ pub type Place = infix.Place
 pub type Sounds = sounds.Sounds
 
 // A language's affixes, the order in which they may be added, and those that can't go together.
-pub type Grammar { sounds: Sounds, entries: List<Entry>, forbidden: List<List<Text>> }
-  claim is_well_formed(@entries)
+pub type Grammar {
+  sounds: Sounds,
+  layered_affixes: List<LayeredAffix>,
+  forbidden: List<List<Text>>,
+}
+  claim is_well_formed(@layered_affixes)
   claim every combination in @forbidden { not combination.is_empty() }
 
-// Layers are numbered from the root outward.
-type Entry { affix: Affix, layer: Int }
+// An affix and its layer. Layers are numbered from the root outward.
+type LayeredAffix { affix: Affix, layer: Int }
 
 pub type GrammarError =
   | duplicate_name(Text)
@@ -107,38 +111,42 @@ pub fn Grammar.new(
   // forbids what it was told to.
   claim if succeeds { identical(result.sounds, old sounds) }
   claim if succeeds {
-    result.forbidden == forbidden and every entry in result.entries { is_declared(entry, layers) }
+    result.forbidden == forbidden
+      and every layered in result.layered_affixes { is_declared(layered, layers) }
   }
 
   claim if succeeds {
     every layer, affixes in layers {
-      every each in affixes { has_entry(result.entries, each, layer) }
+      every each in affixes { has_in_layer(result.layered_affixes, each, layer) }
     }
   }
 
   // Counting vowels would find the one in such a digraph, and an infix would split it.
   if sounds.digraph_with_vowel() is some(digraph) { fail :vowel_in_digraph(digraph) }
 
-  var entries = List<Entry>()
+  var layered_affixes = List<LayeredAffix>()
   for layer, affixes in layers {
-    invariant is_well_formed(entries) and every entry in entries { entry.layer < layer }
-    invariant entries.map(entry => entry.affix.name) == names_in(layers[..layer])
+    invariant is_well_formed(layered_affixes)
+      and every layered in layered_affixes { layered.layer < layer }
+    invariant layered_affixes.map(layered => layered.affix.name) == names_in(layers[..layer])
 
     for at, each in affixes {
-      // The entries are the affixes declared so far. Without these, the proof takes a long search.
-      invariant is_well_formed(entries) and every entry in entries { entry.layer <= layer }
-      invariant entries.map(entry => entry.affix.name)
+      // The list has just the affixes declared so far. Without these, the proof takes a long
+      // search.
+      invariant is_well_formed(layered_affixes)
+        and every layered in layered_affixes { layered.layer <= layer }
+      invariant layered_affixes.map(layered => layered.affix.name)
         == names_in(layers[..layer]) + affixes[..at].map(other => other.name)
-      invariant every entry in entries { is_declared(entry, layers) }
+      invariant every layered in layered_affixes { is_declared(layered, layers) }
       invariant every done in 0..layer {
-        every other in layers[done] { has_entry(entries, other, done) }
+        every other in layers[done] { has_in_layer(layered_affixes, other, done) }
       }
 
-      invariant every other in affixes[..at] { has_entry(entries, other, layer) }
+      invariant every other in affixes[..at] { has_in_layer(layered_affixes, other, layer) }
 
       proof name_is_counted(layers, layer, at)
-      if position_of(entries, each.name) is not none { fail :duplicate_name(each.name) }
-      entries.push(Entry { affix: each, layer })
+      if position_of(layered_affixes, each.name) is not none { fail :duplicate_name(each.name) }
+      layered_affixes.push(LayeredAffix { affix: each, layer })
     }
   }
 
@@ -147,11 +155,11 @@ pub fn Grammar.new(
 
     // A misspelled name would quietly allow what it was meant to forbid.
     for name in combination {
-      if position_of(entries, name) is none { fail :unknown_affix(name) }
+      if position_of(layered_affixes, name) is none { fail :unknown_affix(name) }
     }
   }
 
-  Grammar { sounds, entries, forbidden }
+  Grammar { sounds, layered_affixes, forbidden }
 }
 
 // Adds the named affixes to a root. They're added in the order of their layers, whatever order
@@ -170,11 +178,11 @@ pub fn Grammar.build(self, root: Str, affixes: [Text]) -> Text fails BuildError 
 
   // Affixes that may go together, and that fit, are never refused, in whatever order they're named.
   claim every text: Text {
-    if @makes(root, affixes, text) { succeeds and result == text }
+    if @makes_in_any_order(root, affixes, text) { succeeds and result == text }
   }
 
   // No other word is ever made.
-  claim if succeeds { @makes(root, affixes, result) }
+  claim if succeeds { @makes_in_any_order(root, affixes, result) }
 
   // A refusal names a fault that's really there.
   claim if fails error {
@@ -202,7 +210,7 @@ pub fn Grammar.build(self, root: Str, affixes: [Text]) -> Text fails BuildError 
       @is_misfit(name, chosen[at..], word) == @is_misfit(name, chosen, root.char_list())
     }
 
-    next = @entries[position].affix
+    next = @layered_affixes[position].affix
     word = next.apply(word, @sounds) else fail :does_not_fit(next.name)
   }
 
@@ -229,10 +237,10 @@ fn Grammar.choose(self, names: [Text]) -> List<Int> fails BuildError {
   for at, name in names {
     invariant chosen.size == at
     invariant every i, position in chosen {
-      0 <= position < @entries.size and @entries[position].affix.name == names[i]
+      0 <= position < @layered_affixes.size and @layered_affixes[position].affix.name == names[i]
     }
 
-    chosen.push(position_of(@entries, name) else fail :unknown_affix(name))
+    chosen.push(position_of(@layered_affixes, name) else fail :unknown_affix(name))
   }
 
   spec as_named = chosen
@@ -247,8 +255,8 @@ fn Grammar.choose(self, names: [Text]) -> List<Int> fails BuildError {
   }
 
   for i in 1..chosen.size {
-    inner = @entries[chosen[i - 1]]
-    outer = @entries[chosen[i]]
+    inner = @layered_affixes[chosen[i - 1]]
+    outer = @layered_affixes[chosen[i]]
     if inner.layer == outer.layer { fail :same_layer(inner.affix.name, outer.affix.name) }
   }
 
@@ -266,17 +274,18 @@ fn Grammar.forbidden_among(self, names: [Text]) -> read List<Text>? {
   @forbidden.first_where(combination => combination.all(name => names.has(name)))
 }
 
-fn position_of(entries: [Entry], name: Str) -> Int? {
-  entries.find_where(entry => entry.affix.name == name)
+fn position_of(layered_affixes: [LayeredAffix], name: Str) -> Int? {
+  layered_affixes.find_where(layered => layered.affix.name == name)
 }
 
 // The claims are written in terms of these definitions.
 
 // The affixes are listed layer by layer, and no two have the same name.
-spec fn is_well_formed(entries: [Entry]) -> Bool {
-  every j in 0..entries.size {
+spec fn is_well_formed(layered_affixes: [LayeredAffix]) -> Bool {
+  every j in 0..layered_affixes.size {
     every i in 0..j {
-      entries[i].layer <= entries[j].layer and entries[i].affix.name != entries[j].affix.name
+      layered_affixes[i].layer <= layered_affixes[j].layer
+        and layered_affixes[i].affix.name != layered_affixes[j].affix.name
     }
   }
 }
@@ -285,20 +294,23 @@ spec fn names_in(layers: [List<Affix>]) -> [Text] {
   layers.flat_map(affixes => affixes.map(each => each.name))
 }
 
-spec fn is_declared(entry: Entry, layers: [List<Affix>]) -> Bool {
-  0 <= entry.layer < layers.size
-    and any each in layers[entry.layer] { identical(each, entry.affix) }
+spec fn is_declared(layered: LayeredAffix, layers: [List<Affix>]) -> Bool {
+  0 <= layered.layer < layers.size
+    and any each in layers[layered.layer] { identical(each, layered.affix) }
 }
 
-spec fn has_entry(entries: [Entry], declared: Affix, layer: Int) -> Bool {
-  any entry in entries { identical(entry.affix, declared) and entry.layer == layer }
+spec fn has_in_layer(layered_affixes: [LayeredAffix], declared: Affix, layer: Int) -> Bool {
+  any layered in layered_affixes {
+    identical(layered.affix, declared) and layered.layer == layer
+  }
 }
 
 // Each position is that of an affix, in a later layer than the one before it.
 spec fn Grammar.is_in_order(self, positions: [Int]) -> Bool {
-  (every position in positions { 0 <= position < @entries.size }) and every i in 1..positions.size {
-    @entries[positions[i - 1]].layer < @entries[positions[i]].layer
-  }
+  (every position in positions { 0 <= position < @layered_affixes.size })
+    and every i in 1..positions.size {
+      @layered_affixes[positions[i - 1]].layer < @layered_affixes[positions[i]].layer
+    }
 }
 
 spec fn Grammar.is_forbidden(self, names: [Text]) -> Bool {
@@ -325,32 +337,33 @@ spec fn Grammar.is_bad_choice(self, error: BuildError, names: [Text]) -> Bool {
 // Whether the named affix doesn't fit what the affixes before it made of the stem.
 spec fn Grammar.is_misfit(self, name: Text, positions: [Int], stem: [Char]) -> Bool {
   first = positions.first() else return false
-  entry = @entries.get(first) else return false
-  word = entry.affix.word_from(stem, @sounds) else return entry.affix.name == name
+  layered = @layered_affixes.get(first) else return false
+  word = layered.affix.word_from(stem, @sounds) else return layered.affix.name == name
   @is_misfit(name, positions[1..], word)
 }
 
 spec fn Grammar.layer_of(self, name: Text) -> Int? {
-  @entries[try @entries.find_where(entry => entry.affix.name == name)].layer
+  @layered_affixes[try @layered_affixes.find_where(layered => layered.affix.name == name)].layer
 }
 
 spec fn Grammar.names_at(self, positions: [Int]) -> [Text] {
-  positions.map(position => @entries.get(position)?.affix.name else "")
+  positions.map(position => @layered_affixes.get(position)?.affix.name else "")
 }
 
 // What a stem is after each of the affixes at these positions in turn.
 spec fn Grammar.derive(self, positions: [Int], stem: [Char]) -> [Char]? {
   first = positions.first() else return stem
-  entry = try @entries.get(first)
-  @derive(positions[1..], try entry.affix.word_from(stem, @sounds))
+  layered = try @layered_affixes.get(first)
+  @derive(positions[1..], try layered.affix.word_from(stem, @sounds))
 }
 
 spec fn spells(letters: [Char], text: Str) -> Bool {
   utf8_chars(text) == letters.map(letter => Int(u32(letter)))
 }
 
-// Whether the affixes may go together, and make `word` of `root` when they're added in layer order.
-spec fn Grammar.makes(self, root: Str, names: [Text], word: Str) -> Bool {
+// Whether the affixes, named in any order, may go together and make `word` of `root` when they're
+// added in layer order.
+spec fn Grammar.makes_in_any_order(self, root: Str, names: [Text], word: Str) -> Bool {
   root != "" and not @is_forbidden(names) and any candidate: Candidate {
     spells(candidate.stem, root)
       and @is_in_order(candidate.removed)

@@ -197,7 +197,7 @@ fn Grammar.check_names(self, names: [Text]) fails EntryFault {
   }
 
   for name in names {
-    if position_of(@entries, name) is none { fail :unknown_affix(name) }
+    if position_of(@layered_affixes, name) is none { fail :unknown_affix(name) }
   }
 }
 
@@ -232,7 +232,7 @@ fn Grammar.in_layer_order(self, names: [Text]) -> List<Text> fails BuildError {
 
   claim if fails error { @is_bad_choice(error, names) }
 
-  @choose(names).map(position => @entries[position].affix.name)
+  @choose(names).map(position => @layered_affixes[position].affix.name)
 }
 
 fn DictionaryEntry.check_choice(self, names: [Text]) fails RootError {

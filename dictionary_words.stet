@@ -16,13 +16,13 @@ pub fn Dictionary.build(self, root: Str, affixes: [Text]) -> Text fails BuildErr
   // Just the words that the entry describes are built, in whatever order the affixes are named.
   claim if succeeds {
     any names: List<Text> {
-      is_permutation(names, affixes) and @makes(root, names, result)
+      is_permutation(names, affixes) and @makes_in_layer_order(root, names, result)
     }
   }
 
   claim every names: List<Text> {
     every text: Text {
-      if is_permutation(names, affixes) and @makes(root, names, text) {
+      if is_permutation(names, affixes) and @makes_in_layer_order(root, names, text) {
         succeeds and result == text
       }
     }
@@ -57,7 +57,7 @@ pub fn Dictionary.build(self, root: Str, affixes: [Text]) -> Text fails BuildErr
   proof stem_is_found(@grammar, listing, names, stem, covered)
   word = @grammar.build(stem, names[covered..])
   prove not @grammar.is_forbidden(names)
-  prove @makes(root, names, word)
+  prove @makes_in_layer_order(root, names, word)
   word
 }
 
@@ -106,7 +106,7 @@ pub fn Dictionary.analyze(self, word: Str) -> List<Analysis> {
 
   // The entries and the grammar alone decide what's returned, and in what order.
   claim every analysis: Analysis {
-    result.has(analysis) == @makes(analysis.root, analysis.affixes, word)
+    result.has(analysis) == @makes_in_layer_order(analysis.root, analysis.affixes, word)
   }
 
   claim every i in 1..result.size { comes_before(result[i - 1], result[i]) }
@@ -121,19 +121,21 @@ pub fn Dictionary.analyze(self, word: Str) -> List<Analysis> {
   }
 
   prove every analysis: Analysis {
-    if @makes(analysis.root, analysis.affixes, word) { guesses.has(analysis) }
+    if @makes_in_layer_order(analysis.root, analysis.affixes, word) { guesses.has(analysis) }
   } by {
     analysis_has_stem(self, analysis, word)
   }
 
   confirmed = guesses.filter(guess => @confirms(guess, word))
   prove every analysis: Analysis {
-    confirmed.has(analysis) == @makes(analysis.root, analysis.affixes, word)
+    confirmed.has(analysis) == @makes_in_layer_order(analysis.root, analysis.affixes, word)
   }
 
   prove every root: Text {
     every names: List<Text> {
-      if @makes(root, names, word) { confirmed.has(Analysis { root, affixes: names }) }
+      if @makes_in_layer_order(root, names, word) {
+        confirmed.has(Analysis { root, affixes: names })
+      }
     }
   }
 
@@ -179,7 +181,7 @@ fn Dictionary.guesses(self, outer: Analysis) -> List<Analysis> {
 // Whether the guess is in layer order and builds the word. Asking `build` keeps an entry's rules in
 // one place, and drops a regular spelling that an irregular one replaces.
 fn Dictionary.confirms(self, guess: Analysis, word: Str) -> Bool {
-  claim result == @makes(guess.root, guess.affixes, word)
+  claim result == @makes_in_layer_order(guess.root, guess.affixes, word)
 
   names = @grammar.in_layer_order(guess.affixes) catch _ { return false }
   built = @build(guess.root, names) catch _ { return false }
@@ -188,13 +190,13 @@ fn Dictionary.confirms(self, guess: Analysis, word: Str) -> Bool {
 
 // The claims are written in terms of these definitions.
 
-// Whether the affixes are in layer order, may go together on the root, and make `word` of it.
-spec fn Dictionary.makes(self, root: Str, names: [Text], word: Str) -> Bool {
+// Whether the affixes are named in layer order, may go together on the root, and make `word` of it.
+spec fn Dictionary.makes_in_layer_order(self, root: Str, names: [Text], word: Str) -> Bool {
   @entry_for(root) is some(entry)
     and @grammar.is_layer_order(names)
     and not @grammar.is_forbidden(names)
     and entry.allows(names)
-    and @grammar.makes(entry.stem_in(names), names[entry.covered_in(names)..], word)
+    and @grammar.makes_in_any_order(entry.stem_in(names), names[entry.covered_in(names)..], word)
 }
 
 // The most of the innermost affixes that an irregular form has, which is 0 if no form applies.

@@ -91,7 +91,7 @@ pub proof fn irregular_form_is_built(
   possible_is_made(grammar, Analysis { root: form.spelling, affixes: [] }, form.spelling)
   prove every names: List<Text> {
     if grammar.is_layer_order(names) and is_permutation(names, form.affixes) {
-      dictionary.makes(entry.root, names, form.spelling)
+      dictionary.makes_in_layer_order(entry.root, names, form.spelling)
     }
   } by {
     form_has_its_spelling(entry.irregular, form, names)
@@ -162,14 +162,15 @@ pub proof fn plain_entry_builds_by_rule(dictionary: Dictionary, root: Text, affi
   prove every names: List<Text> {
     every word: Text {
       if is_permutation(names, affixes) {
-        grammar.makes(root, names, word) == grammar.makes(root, affixes, word)
+        grammar.makes_in_any_order(root, names, word)
+          == grammar.makes_in_any_order(root, affixes, word)
       }
     }
   }
 
   if grammar.build(root, affixes) returns word and grammar.choose(affixes) returns chosen {
     names = grammar.names_at(chosen)
-    prove dictionary.makes(root, names, word)
+    prove dictionary.makes_in_layer_order(root, names, word)
   }
 }
 

@@ -52,7 +52,9 @@ pub fn Grammar.analyze(self, word: Str, roots: Set<Text>) -> List<Analysis> {
 
   prove every analysis in analyses {
     every candidate in candidates {
-      if @is_analysis_of(analysis, candidate) { @makes(analysis.root, analysis.affixes, word) }
+      if @is_analysis_of(analysis, candidate) {
+        @makes_in_any_order(analysis.root, analysis.affixes, word)
+      }
     }
   } by {
     candidate_rebuilds(self, candidate, analysis, word, letters)
@@ -194,7 +196,7 @@ fn Grammar.candidates(self, word: [Char]) -> List<Candidate> {
   }
 
   var found: List<Candidate> = [Candidate { stem: word, removed: [] }]
-  for position in reverse 0..@entries.size {
+  for position in reverse 0..@layered_affixes.size {
     invariant every candidate in found {
       @leads_to(candidate, word) and candidate.is_from(position)
     }
@@ -237,17 +239,19 @@ fn Grammar.candidates(self, word: [Char]) -> List<Candidate> {
 
 // Returns the ways to remove one more affix, the one at `position`.
 fn Grammar.peel(self, candidate: Candidate, position: Int) -> List<Candidate> {
-  proved require 0 <= position < @entries.size
-  proved require every outer in candidate.removed { 0 <= outer < @entries.size }
+  proved require 0 <= position < @layered_affixes.size
+  proved require every outer in candidate.removed { 0 <= outer < @layered_affixes.size }
   claim every inner in result { @is_peeled(inner, candidate, position) }
   claim every inner: Candidate {
     if @is_peeled(inner, candidate, position) { result.has(inner) }
   }
 
-  entry = @entries[position]
-  if candidate.removed.first() is some(outer) and @entries[outer].layer == entry.layer { return [] }
+  layered = @layered_affixes[position]
+  if candidate.removed.first() is some(outer) and @layered_affixes[outer].layer == layered.layer {
+    return []
+  }
 
-  entry.affix.undo(candidate.stem, @sounds)
+  layered.affix.undo(candidate.stem, @sounds)
     .map(stem => Candidate { stem, removed: [position] + candidate.removed })
 }
 
@@ -269,7 +273,7 @@ fn Grammar.confirm(self, candidates: [Candidate], roots: Set<Text>) -> List<Anal
 
     if root.is_empty() or not roots.has(root) { continue }
 
-    affixes = candidate.removed.map(position => @entries[position].affix.name)
+    affixes = candidate.removed.map(position => @layered_affixes[position].affix.name)
     if @forbidden_among(affixes) is none { analyses.push(Analysis { root, affixes }) }
   }
 

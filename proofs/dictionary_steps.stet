@@ -117,7 +117,7 @@ spec fn Dictionary.is_read_from(self, analysis: Analysis, outer: Analysis) -> Bo
 proof fn possible_is_made(grammar: Grammar, analysis: Analysis, word: Str) {
   claim grammar.is_possible(analysis, word.char_list())
     == (grammar.is_layer_order(analysis.affixes)
-      and grammar.makes(analysis.root, analysis.affixes, word))
+      and grammar.makes_in_any_order(analysis.root, analysis.affixes, word))
 
   letters = word.char_list()
 
@@ -137,7 +137,7 @@ proof fn possible_is_made(grammar: Grammar, analysis: Analysis, word: Str) {
 
 // Each way to build a word with a dictionary is read from a stem that its grammar finds.
 proof fn analysis_has_stem(dictionary: Dictionary, analysis: Analysis, word: Str) {
-  require dictionary.makes(analysis.root, analysis.affixes, word)
+  require dictionary.makes_in_layer_order(analysis.root, analysis.affixes, word)
   claim any outer: Analysis {
     dictionary.stems.has(outer.root)
       and dictionary.grammar.is_possible(outer, word.char_list())
@@ -179,8 +179,8 @@ proof fn same_entries_analyze_alike(first: Dictionary, second: Dictionary, word:
 
   if first.analyze(word) returns analyses and second.analyze(word) returns others {
     prove every analysis: Analysis {
-      first.makes(analysis.root, analysis.affixes, word)
-        == second.makes(analysis.root, analysis.affixes, word)
+      first.makes_in_layer_order(analysis.root, analysis.affixes, word)
+        == second.makes_in_layer_order(analysis.root, analysis.affixes, word)
     }
 
     analyses_have_one_order(analyses, others)
@@ -209,7 +209,7 @@ proof fn plain_entries_analyze_as_a_list(dictionary: Dictionary, roots: Set<Text
 
 proof fn bare_root_is_made(dictionary: Dictionary, root: Text) {
   require dictionary.entry_for(root) is not none
-  claim dictionary.makes(root, [], root)
+  claim dictionary.makes_in_layer_order(root, [], root)
 
   if dictionary.listings.get(root) is some(listing) {
     prove dictionary.grammar.is_listing(listing)

@@ -22,7 +22,7 @@ proof fn sorting_finds_the_order(
   sorted: [Int],
 ) {
   require grammar.is_in_order(positions)
-  require every position in as_named { 0 <= position < grammar.entries.size }
+  require every position in as_named { 0 <= position < grammar.layered_affixes.size }
   require is_permutation(grammar.names_at(positions), grammar.names_at(as_named))
   require is_permutation(sorted, as_named), every i in 1..sorted.size { sorted[i - 1] <= sorted[i] }
   claim sorted == positions
@@ -39,9 +39,9 @@ proof fn sorting_finds_the_order(
 }
 
 spec fn Grammar.position_named(self, name: Text) -> Int {
-  claim every position, entry in @entries {
-    if entry.affix.name == name { result == position }
+  claim every position, layered in @layered_affixes {
+    if layered.affix.name == name { result == position }
   }
 
-  @entries.find_where(entry => entry.affix.name == name) else -1
+  @layered_affixes.find_where(layered => layered.affix.name == name) else -1
 }

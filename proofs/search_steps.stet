@@ -18,10 +18,10 @@ spec fn Candidate.is_from(self, position: Int) -> Bool {
 spec fn Grammar.is_peeled(self, inner: Candidate, outer: Candidate, position: Int) -> Bool {
   opaque
 
-  @entries.get(position) is some(entry)
+  @layered_affixes.get(position) is some(layered)
     and inner.removed == [position] + outer.removed
-    and entry.affix.word_from(inner.stem, @sounds) == outer.stem
-    and (outer.removed.is_empty() or @entries.get(outer.removed[0])?.layer != entry.layer)
+    and layered.affix.word_from(inner.stem, @sounds) == outer.stem
+    and (outer.removed.is_empty() or @layered_affixes.get(outer.removed[0])?.layer != layered.layer)
 }
 
 // Whether the analysis spells out the candidate, and has a root and affixes that `build` accepts.
@@ -98,7 +98,7 @@ proof fn candidate_rebuilds(
 ) {
   require spells(letters, word), grammar.leads_to(candidate, letters)
   require grammar.is_analysis_of(analysis, candidate)
-  claim grammar.makes(analysis.root, analysis.affixes, word)
+  claim grammar.makes_in_any_order(analysis.root, analysis.affixes, word)
 }
 
 // Each way to build a word is one of its candidates.
