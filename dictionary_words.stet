@@ -111,22 +111,7 @@ pub fn Dictionary.analyze(self, word: Str) -> List<Analysis> {
 
   claim every i in 1..result.size { comes_before(result[i - 1], result[i]) }
 
-  found = @grammar.analyze(word, @stems)
-  guesses = found.flat_map(outer => @guesses(outer))
-
-  prove every outer in found {
-    every analysis: Analysis {
-      if @is_read_from(analysis, outer) { guesses.has(analysis) }
-    }
-  }
-
-  prove every analysis: Analysis {
-    if @makes_in_layer_order(analysis.root, analysis.affixes, word) { guesses.has(analysis) }
-  } by {
-    analysis_has_stem(self, analysis, word)
-  }
-
-  confirmed = guesses.filter(guess => @confirms(guess, word))
+  confirmed = @guesses(word).filter(guess => @confirms(guess, word))
   prove every analysis: Analysis {
     confirmed.has(analysis) == @makes_in_layer_order(analysis.root, analysis.affixes, word)
   }
@@ -168,14 +153,45 @@ pub fn Dictionary.roots_of(self, word: Str) -> List<Text> {
   roots_of_spellings(word, spelling => @analyze(spelling))
 }
 
-// Reads the stem that the grammar found as a root, and as each irregular form that's spelled so.
-fn Dictionary.guesses(self, outer: Analysis) -> List<Analysis> {
+// Returns the analyses that `word` may have. `confirms` drops a wrong guess, so all that matters
+// here is that none is missed.
+fn Dictionary.guesses(self, word: Str) -> List<Analysis> {
   claim every analysis: Analysis {
-    if @is_read_from(analysis, outer) { result.has(analysis) }
+    if @makes_in_layer_order(analysis.root, analysis.affixes, word) { result.has(analysis) }
   }
 
-  origins = @origins.get(outer.root) else return [outer]
-  [outer] + origins.map(inner => Analysis { ..inner, affixes: inner.affixes + outer.affixes })
+  // The grammar takes every stem for a root, so it only splits the word into a stem and the rest.
+  splits = @grammar.analyze(word, @stems)
+  guesses = splits.flat_map(split => @guesses_from(stem: split.root, outer: split.affixes))
+
+  prove every split in splits {
+    every analysis: Analysis {
+      if @is_read_from(analysis, split.root, split.affixes) { guesses.has(analysis) }
+    }
+  }
+
+  prove every analysis: Analysis {
+    if @makes_in_layer_order(analysis.root, analysis.affixes, word) { guesses.has(analysis) }
+  } by {
+    analysis_has_stem(self, analysis, word)
+  }
+
+  guesses
+}
+
+// Reads a stem as a root if it's one, and as each irregular form that's spelled so. `outer` has the
+// affixes that were removed from around it.
+fn Dictionary.guesses_from(self, stem: Str, outer: [Text]) -> List<Analysis> {
+  claim every analysis: Analysis {
+    if @is_read_from(analysis, stem, outer) { result.has(analysis) }
+  }
+
+  // A stem that isn't an irregular spelling can only be a root.
+  origins = @origins.get(stem) else return [Analysis { root: stem, affixes: outer }]
+
+  var guesses = origins.map(origin => Analysis { ..origin, affixes: origin.affixes + outer })
+  if @listings.has(stem) { guesses.push(Analysis { root: stem, affixes: outer }) }
+  guesses
 }
 
 // Whether the guess is in layer order and builds the word. Asking `build` keeps an entry's rules in

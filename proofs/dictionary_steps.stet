@@ -103,13 +103,13 @@ spec fn has_origin(origins: Map<Text, List<Analysis>>, spelling: Text, origin: A
   origins.get(spelling) is some(listed) and listed.has(origin)
 }
 
-// Whether `analysis` is `outer`, or has an irregular form in place of the stem that `outer` has.
-spec fn Dictionary.is_read_from(self, analysis: Analysis, outer: Analysis) -> Bool {
+// Whether the analysis is a root or an irregular form that's spelled `stem`, with `outer` added.
+spec fn Dictionary.is_read_from(self, analysis: Analysis, stem: Str, outer: [Text]) -> Bool {
   opaque
 
-  analysis == outer
-    or (@origins.get(outer.root) is some(origins) and any inner in origins {
-      analysis.root == inner.root and analysis.affixes == inner.affixes + outer.affixes
+  (@listings.has(stem) and analysis.root == stem and analysis.affixes == outer)
+    or (@origins.get(stem) is some(origins) and any origin in origins {
+      analysis.root == origin.root and analysis.affixes == origin.affixes + outer
     })
 }
 
@@ -138,29 +138,29 @@ proof fn possible_is_made(grammar: Grammar, analysis: Analysis, word: Str) {
 // Each way to build a word with a dictionary is read from a stem that its grammar finds.
 proof fn analysis_has_stem(dictionary: Dictionary, analysis: Analysis, word: Str) {
   require dictionary.makes_in_layer_order(analysis.root, analysis.affixes, word)
-  claim any outer: Analysis {
-    dictionary.stems.has(outer.root)
-      and dictionary.grammar.is_possible(outer, word.char_list())
-      and dictionary.is_read_from(analysis, outer)
+  claim any split: Analysis {
+    dictionary.stems.has(split.root)
+      and dictionary.grammar.is_possible(split, word.char_list())
+      and dictionary.is_read_from(analysis, split.root, split.affixes)
   }
 
   if dictionary.listings.get(analysis.root) is some(listing) {
     covered = listing.entry.covered_in(analysis.affixes)
-    outer = Analysis {
+    split = Analysis {
       root: listing.entry.stem_in(analysis.affixes),
       affixes: analysis.affixes[covered..],
     }
 
     parts_are_in_layer_order(dictionary.grammar, analysis.affixes, covered)
-    possible_is_made(dictionary.grammar, outer, word)
+    possible_is_made(dictionary.grammar, split, word)
     prove dictionary.grammar.is_listing(listing)
     prove if covered == 0 {
-      outer == analysis
+      split == analysis
     } else {
-      listing.spellings.get(analysis.affixes[..covered]) == outer.root
+      listing.spellings.get(analysis.affixes[..covered]) == split.root
     }
 
-    prove dictionary.is_read_from(analysis, outer)
+    prove dictionary.is_read_from(analysis, split.root, split.affixes)
   }
 }
 
