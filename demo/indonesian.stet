@@ -19,6 +19,7 @@ fn merged_nasal(start: Str) -> List<Form> {
 // The forms of meN- or peN-, where `start` is "me" or "pe". The N stands for a nasal that suits the
 // root's first sound.
 fn nasal(start: Str) -> List<Form> {
+  // punya keeps the p that the rule would swallow, so it's mempunyai and not memunyai.
   [Form("{start}m", stems: ["punya"])] + merged_nasal(start) + [
     Form("{start}ng", beside: vowels + ["g", "h", "k"]),
     Form("{start}m", beside: ["b", "f", "p", "v"]),
@@ -40,64 +41,111 @@ fn with_r(start: Str) -> List<Form> {
 
 fn ber(name: Str) -> Affix { Affix(name).prefix_forms(with_r("be")) }
 
-pub fn grammar() -> Grammar {
-  layers: List<List<Affix>> = [
-    [Affix("doubled").repeat(:whole, "-"), Affix("Ce-").repeat(:first_consonant, "e")],
-    [
-      ber("ber-"),
-      Affix("peN-").prefix_forms(nasal("pe")),
-      doubled_with_nasal(Affix("peN-doubled"), "pe"),
-      Affix("ter-").prefix_forms([Form("te", beside: ["r"]), Form("ter")]),
-      Affix("se-").prefix("se"),
-    ],
-    [
-      Affix("meN-").prefix_forms(nasal("me")),
-      doubled_with_nasal(Affix("meN-doubled"), "me"),
-      Affix("di-").prefix("di"),
-      // The p of per- is never swallowed, so these aren't just meN- and di- before it.
-      Affix("memper-").prefix_forms(with_r("pe")).prefix("mem"),
-      Affix("diper-").prefix_forms(with_r("pe")).prefix("di"),
-      // meN- and di- go outside ber- only with -kan, so the three are added together.
-      ber("member-kan").prefix_forms(nasal("me")).suffix("kan"),
-      doubled_with_nasal(ber("member-doubled-kan"), "me").suffix("kan"),
-      ber("diber-kan").prefix("di").suffix("kan"),
-      Affix("ke-an").prefix("ke").suffix("an"),
-      Affix("peN-an").prefix_forms(nasal("pe")).suffix("an"),
-      doubled_with_nasal(Affix("peN-doubled-an"), "pe").suffix("an"),
-      Affix("per-an").prefix_forms(with_r("pe")).suffix("an"),
-    ],
-    [Affix("-kan").suffix("kan"), Affix("-i").suffix("i"), Affix("-an").suffix("an")],
-    [Affix("-ku").suffix("ku"), Affix("-mu").suffix("mu"), Affix("-nya").suffix("nya")],
-    [Affix("-lah").suffix("lah"), Affix("-kah").suffix("kah")],
-  ]
+// The layers and the forbidden combinations are both made from the groups below. Add a new affix to
+// the group that it behaves like, and it gets that group's layer and rules. If it has the nasal of
+// meN- or peN-, name it in `with_nasal` too. A rule that names one affix covers only that one.
 
-  var forbidden: List<List<Text>> = [["ber-", "-i"]]
-  for prefix in ["meN-", "meN-doubled", "di-", "memper-", "diper-", "ter-", "peN-", "peN-doubled"] {
-    forbidden.push([prefix, "-an"])
-  }
+const repetitions: List<Affix> = [
+  Affix("doubled").repeat(:whole, "-"),
+  Affix("Ce-").repeat(:first_consonant, "e"),
+]
 
-  for outer in ["meN-", "meN-doubled", "di-"] {
-    for inner in ["ber-", "peN-", "peN-doubled"] { forbidden.push([inner, outer]) }
-  }
+// These make a noun for who or what does something.
+const doer_prefixes: List<Affix> = [
+  Affix("peN-").prefix_forms(nasal("pe")),
+  doubled_with_nasal(Affix("peN-doubled"), "pe"),
+]
 
-  // These have ber- in them, so they take the place of its whole layer.
-  with_ber: List<Text> = ["member-kan", "member-doubled-kan", "diber-kan"]
-  for pair in with_ber {
-    for inner in layers[1] { forbidden.push([inner.name, pair]) }
-  }
+// The prefixes that a voice or a noun's pair may go outside, unless a rule says otherwise.
+const inner_prefixes: List<Affix> = [ber("ber-")] + doer_prefixes + [
+  Affix("ter-").prefix_forms([Form("te", beside: ["r"]), Form("ter")]),
+  Affix("se-").prefix("se"),
+]
 
-  for pair in with_ber + ["ke-an", "peN-an", "peN-doubled-an", "per-an"] {
-    for suffix in ["-kan", "-i", "-an"] { forbidden.push([pair, suffix]) }
-  }
+// These make a verb active or passive.
+const plain_voices: List<Affix> = [
+  Affix("meN-").prefix_forms(nasal("me")),
+  doubled_with_nasal(Affix("meN-doubled"), "me"),
+  Affix("di-").prefix("di"),
+]
 
+// The p of per- is never swallowed, so these aren't just meN- and di- before it.
+const voices_with_per: List<Affix> = [
+  Affix("memper-").prefix_forms(with_r("pe")).prefix("mem"),
+  Affix("diper-").prefix_forms(with_r("pe")).prefix("di"),
+]
+
+// meN- and di- go outside ber- only with -kan, so the three are added together.
+const voices_with_ber: List<Affix> = [
+  ber("member-kan").prefix_forms(nasal("me")).suffix("kan"),
+  doubled_with_nasal(ber("member-doubled-kan"), "me").suffix("kan"),
+  ber("diber-kan").prefix("di").suffix("kan"),
+]
+
+// These make a noun with a prefix and -an together.
+const noun_pairs: List<Affix> = [
+  Affix("ke-an").prefix("ke").suffix("an"),
+  Affix("peN-an").prefix_forms(nasal("pe")).suffix("an"),
+  doubled_with_nasal(Affix("peN-doubled-an"), "pe").suffix("an"),
+  Affix("per-an").prefix_forms(with_r("pe")).suffix("an"),
+]
+
+const suffixes: List<Affix> = [
+  Affix("-kan").suffix("kan"),
+  Affix("-i").suffix("i"),
+  Affix("-an").suffix("an"),
+]
+
+const possessives: List<Affix> = [
+  Affix("-ku").suffix("ku"),
+  Affix("-mu").suffix("mu"),
+  Affix("-nya").suffix("nya"),
+]
+
+const particles: List<Affix> = [Affix("-lah").suffix("lah"), Affix("-kah").suffix("kah")]
+
+const layers: List<List<Affix>> = [
+  repetitions,
+  inner_prefixes,
+  plain_voices + voices_with_per + voices_with_ber + noun_pairs,
+  suffixes,
+  possessives,
+  particles,
+]
+
+// The affixes of any group that are made with `nasal` or `doubled_with_nasal`.
+const with_nasal: List<Text> = [
+  "meN-", "meN-doubled", "member-kan", "member-doubled-kan", "peN-", "peN-doubled", "peN-an",
+  "peN-doubled-an",
+]
+
+fn names(group: [Affix]) -> List<Text> { group.map(affix => affix.name) }
+
+// Returns the combinations that keep each of `these` from going with any of `those`.
+fn never_together(these: [Text], those: [Text]) -> List<List<Text>> {
+  these.flat_map(first => those.map(second => [first, second].list()))
+}
+
+const forbidden: List<List<Text>> = [
+  // A verb with -i has an object, and one with ber- has none.
+  never_together(["ber-"], ["-i"]),
+  // -an makes a noun, and these make verbs.
+  never_together(names(plain_voices + voices_with_per) + ["ter-"], ["-an"]),
+  // A word that has both is made by one of the noun pairs.
+  never_together(names(doer_prefixes), ["-an"]),
+  // This needs -kan too, and then it's made by one of the voices with ber-.
+  never_together(["ber-"], names(plain_voices)),
+  // A noun has no voice.
+  never_together(names(doer_prefixes), names(plain_voices)),
+  // These voices have their inner prefix already.
+  never_together(names(inner_prefixes), names(voices_with_ber)),
+  // These have their suffix already.
+  never_together(names(voices_with_ber + noun_pairs), names(suffixes)),
   // Doubling a root before its nasal is added would leave the nasal out of the copy.
-  for affix in [
-    "meN-", "meN-doubled", "member-kan", "member-doubled-kan", "peN-", "peN-doubled", "peN-an",
-    "peN-doubled-an",
-  ] {
-    forbidden.push(["doubled", affix])
-  }
+  never_together(["doubled"], with_nasal),
+].join([])
 
+pub fn grammar() -> Grammar {
   Grammar(Sounds("aeiou", digraphs: ["kh", "ng", "ny", "sy"]), layers, forbidden)
 }
 
