@@ -2,6 +2,7 @@
 // faster than the list. The word always has just one analysis.
 
 import affixes { Affix, Form, Grammar, Sounds }
+import ./timing { fastest_time }
 
 const small_size = 250
 const growth = 32
@@ -59,7 +60,7 @@ fn grammar(grown: Grown, others: [Text]) -> Grammar {
   Grammar(Sounds("aeiou", if grown is :digraphs { others } else { [] }), layers, forbidden)
 }
 
-// Returns the time of the fastest of several searches, so that a busy machine doesn't count.
+// Returns the time that a word takes when the list has `size` items.
 fn search_time(grown: Grown, size: Size) -> Duration {
   others = List.filled_by(size, number => "k{number}")
   language = grammar(grown, others)
@@ -68,15 +69,10 @@ fn search_time(grown: Grown, size: Size) -> Duration {
   var roots = Set<Text>.of([root])
   if grown is :roots { roots.extend(others) }
 
-  var fastest = 1h
-  for _ in 0..15 {
-    start = Clock.monotonic()
-    found = language.roots_of(word, roots)
-    fastest = min(fastest, Clock.monotonic() - start)
-    if found != [root] { panic("a built word has its root, and these have no other") }
-  }
-
-  fastest
+  fastest_time(rounds: 15, work: () => {
+    [found] = language.roots_of(word, roots) else panic("these words have just one root")
+    if found != root { panic("a built word has its root") }
+  })
 }
 
 fn main() {
