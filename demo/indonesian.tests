@@ -1,50 +1,45 @@
 import affixes { Analysis }
 import unicode
-
-// Checks that the affixes make `word` of `root`, and that `word` is taken apart into them again.
-fn check(root: Str, affixes: List<Text>, word: Str) {
-  expect grammar().build(root, affixes) == word
-  expect grammar().analyze(word, Set<Text>.of([root])) == [Analysis { root, affixes }]
-}
+import ./samples { check_round_trip }
 
 test "meN- swallows a k, p, s or t" {
-  check("kirim", ["meN-"], "mengirim")
-  check("pukul", ["meN-"], "memukul")
-  check("sapu", ["meN-"], "menyapu")
-  check("tulis", ["meN-"], "menulis")
+  check_round_trip(grammar(), "kirim", ["meN-"], "mengirim")
+  check_round_trip(grammar(), "pukul", ["meN-"], "memukul")
+  check_round_trip(grammar(), "sapu", ["meN-"], "menyapu")
+  check_round_trip(grammar(), "tulis", ["meN-"], "menulis")
 }
 
 test "meN- leaves other sounds, clusters and roots of one syllable as they are" {
-  check("ambil", ["meN-"], "mengambil")
-  check("baca", ["meN-"], "membaca")
-  check("cari", ["meN-"], "mencari")
-  check("nyanyi", ["meN-"], "menyanyi")
-  check("proses", ["meN-"], "memproses")
-  check("cat", ["meN-", "-kan"], "mengecatkan")
+  check_round_trip(grammar(), "ambil", ["meN-"], "mengambil")
+  check_round_trip(grammar(), "baca", ["meN-"], "membaca")
+  check_round_trip(grammar(), "cari", ["meN-"], "mencari")
+  check_round_trip(grammar(), "nyanyi", ["meN-"], "menyanyi")
+  check_round_trip(grammar(), "proses", ["meN-"], "memproses")
+  check_round_trip(grammar(), "cat", ["meN-", "-kan"], "mengecatkan")
 }
 
 test "exceptions" {
-  check("punya", ["meN-", "-i"], "mempunyai")
-  check("ajar", ["ber-"], "belajar")
-  check("ajar", ["memper-", "-i"], "mempelajari")
-  check("kerja", ["per-an"], "pekerjaan")
-  check("renang", ["ber-"], "berenang")
+  check_round_trip(grammar(), "punya", ["meN-", "-i"], "mempunyai")
+  check_round_trip(grammar(), "ajar", ["ber-"], "belajar")
+  check_round_trip(grammar(), "ajar", ["memper-", "-i"], "mempelajari")
+  check_round_trip(grammar(), "kerja", ["per-an"], "pekerjaan")
+  check_round_trip(grammar(), "renang", ["ber-"], "berenang")
 }
 
 test "paired affixes, alone and among others" {
-  check("tulis", ["peN-an"], "penulisan")
-  check("pimpin", ["peN-", "ke-an"], "kepemimpinan")
-  check("daya", ["ber-", "peN-an"], "pemberdayaan")
-  check("daya", ["member-kan", "-nya"], "memberdayakannya")
-  check("laku", ["diber-kan"], "diberlakukan")
-  check("hasil", ["ber-", "ke-an", "-nya", "-lah"], "keberhasilannyalah")
+  check_round_trip(grammar(), "tulis", ["peN-an"], "penulisan")
+  check_round_trip(grammar(), "pimpin", ["peN-", "ke-an"], "kepemimpinan")
+  check_round_trip(grammar(), "daya", ["ber-", "peN-an"], "pemberdayaan")
+  check_round_trip(grammar(), "daya", ["member-kan", "-nya"], "memberdayakannya")
+  check_round_trip(grammar(), "laku", ["diber-kan"], "diberlakukan")
+  check_round_trip(grammar(), "hasil", ["ber-", "ke-an", "-nya", "-lah"], "keberhasilannyalah")
 }
 
 test "se- goes with -i and -kan" {
-  check("tuju", ["se-", "-i"], "setujui")
-  check("tuju", ["se-", "di-", "-i"], "disetujui")
-  check("tuju", ["se-", "meN-", "-i"], "menyetujui")
-  check("imbang", ["se-", "meN-", "-kan"], "menyeimbangkan")
+  check_round_trip(grammar(), "tuju", ["se-", "-i"], "setujui")
+  check_round_trip(grammar(), "tuju", ["se-", "di-", "-i"], "disetujui")
+  check_round_trip(grammar(), "tuju", ["se-", "meN-", "-i"], "menyetujui")
+  check_round_trip(grammar(), "imbang", ["se-", "meN-", "-kan"], "menyeimbangkan")
 
   known = Set<Text>.of(["imbang", "tuju"])
   expect grammar().roots_of(each("disetujui", "menyetujui", "setujui"), known) == ["tuju"]
@@ -68,11 +63,11 @@ test "a stem with se- takes just the prefixes and suffixes that a root does" {
 }
 
 test "repetition" {
-  check("lari", ["doubled", "ber-"], "berlari-lari")
-  check("baca", ["meN-doubled"], "membaca-baca")
-  check("sia", ["meN-doubled", "-kan"], "menyia-nyiakan")
-  check("kira", ["peN-doubled-an"], "pengira-ngiraan")
-  check("daun", ["Ce-", "-an"], "dedaunan")
+  check_round_trip(grammar(), "lari", ["doubled", "ber-"], "berlari-lari")
+  check_round_trip(grammar(), "baca", ["meN-doubled"], "membaca-baca")
+  check_round_trip(grammar(), "sia", ["meN-doubled", "-kan"], "menyia-nyiakan")
+  check_round_trip(grammar(), "kira", ["peN-doubled-an"], "pengira-ngiraan")
+  check_round_trip(grammar(), "daun", ["Ce-", "-an"], "dedaunan")
 }
 
 test "a forbidden combination doesn't add a false root" {

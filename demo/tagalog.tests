@@ -1,54 +1,47 @@
-import affixes { Analysis }
-
-// Checks that the affixes make `word` of `root`, and that `word` is taken apart into them again.
-fn check(root: Str, affixes: List<Text>, word: Str) {
-  expect grammar().build(root, affixes) == word
-  expect grammar().analyze(word, Set<Text>.of([root])) == [Analysis { root, affixes }]
-  expect grammar().roots_of(word, Set<Text>.of([root])) == [root]
-}
+import ./samples { check_round_trip }
 
 test "infixes" {
-  check("sulat", ["-um-"], "sumulat")
-  check("inom", ["-um-"], "uminom")
-  check("sulat", ["-in-", "i-"], "isinulat")
+  check_round_trip(grammar(), "sulat", ["-um-"], "sumulat")
+  check_round_trip(grammar(), "inom", ["-um-"], "uminom")
+  check_round_trip(grammar(), "sulat", ["-in-", "i-"], "isinulat")
 }
 
 test "a repeated syllable, alone and under other affixes" {
-  check("sulat", ["CV-"], "susulat")
-  check("ngiti", ["CV-", "-um-"], "ngumingiti")
-  check("trabaho", ["CV-", "nag-"], "nagtatrabaho")
-  check("aral", ["CV-", "mag-"], "mag-aaral")
+  check_round_trip(grammar(), "sulat", ["CV-"], "susulat")
+  check_round_trip(grammar(), "ngiti", ["CV-", "-um-"], "ngumingiti")
+  check_round_trip(grammar(), "trabaho", ["CV-", "nag-"], "nagtatrabaho")
+  check_round_trip(grammar(), "aral", ["CV-", "mag-"], "mag-aaral")
 }
 
 test "a nasal replaces the first sound, in the copy too" {
-  check("bili", ["maN-"], "mamili")
-  check("sulat", ["paN-"], "panulat")
-  check("bili", ["maN-CV-"], "mamimili")
-  check("isda", ["maN-CV-"], "mangingisda")
+  check_round_trip(grammar(), "bili", ["maN-"], "mamili")
+  check_round_trip(grammar(), "sulat", ["paN-"], "panulat")
+  check_round_trip(grammar(), "bili", ["maN-CV-"], "mamimili")
+  check_round_trip(grammar(), "isda", ["maN-CV-"], "mangingisda")
 }
 
 test "a suffix changes the end of the root" {
-  check("sabi", ["-in"], "sabihin")
-  check("bago", ["-in"], "baguhin")
-  check("luto", ["-in", "CV-"], "lulutuin")
-  check("bayad", ["-an", "-in-"], "binayaran")
-  check("ganda", ["ka-an"], "kagandahan")
+  check_round_trip(grammar(), "sabi", ["-in"], "sabihin")
+  check_round_trip(grammar(), "bago", ["-in"], "baguhin")
+  check_round_trip(grammar(), "luto", ["-in", "CV-"], "lulutuin")
+  check_round_trip(grammar(), "bayad", ["-an", "-in-"], "binayaran")
+  check_round_trip(grammar(), "ganda", ["ka-an"], "kagandahan")
 }
 
 test "an o before the last consonant becomes u, unless it follows another o" {
-  check("sagot", ["-in"], "sagutin")
-  check("tanong", ["-in"], "tanungin")
-  check("tulong", ["-an"], "tulungan")
-  check("lungkot", ["ka-an"], "kalungkutan")
-  check("inom", ["-in", "CV-"], "iinumin")
-  check("bakod", ["-an"], "bakuran")
-  check("loob", ["ka-an"], "kalooban")
+  check_round_trip(grammar(), "sagot", ["-in"], "sagutin")
+  check_round_trip(grammar(), "tanong", ["-in"], "tanungin")
+  check_round_trip(grammar(), "tulong", ["-an"], "tulungan")
+  check_round_trip(grammar(), "lungkot", ["ka-an"], "kalungkutan")
+  check_round_trip(grammar(), "inom", ["-in", "CV-"], "iinumin")
+  check_round_trip(grammar(), "bakod", ["-an"], "bakuran")
+  check_round_trip(grammar(), "loob", ["ka-an"], "kalooban")
   expect grammar().roots_of("sagotin", Set<Text>.of(["sagot"])) == ["sagotin"]
 }
 
 test "a word keeps its o only if it's listed, whether or not it's a loanword" {
-  check("kontrol", ["-in"], "kontrulin")
-  check("suot", ["ka-an"], "kasuutan")
+  check_round_trip(grammar(), "kontrol", ["-in"], "kontrulin")
+  check_round_trip(grammar(), "suot", ["ka-an"], "kasuutan")
   for word in ["kontrolin", "kasuotan"] {
     expect grammar().roots_of(word, Set<Text>.of(["kontrol", "suot"])) == [word]
   }
@@ -60,10 +53,10 @@ test "a word keeps its o only if it's listed, whether or not it's a loanword" {
 }
 
 test "a root that ends in a glottal stop takes no h" {
-  check("laro", ["-an"], "laruan")
-  check("upo", ["-an"], "upuan")
-  check("bata", ["ka-an"], "kabataan")
-  check("luto", ["-in"], "lutuin")
+  check_round_trip(grammar(), "laro", ["-an"], "laruan")
+  check_round_trip(grammar(), "upo", ["-an"], "upuan")
+  check_round_trip(grammar(), "bata", ["ka-an"], "kabataan")
+  check_round_trip(grammar(), "luto", ["-in"], "lutuin")
 }
 
 // How a root is spelled before a suffix, worked out from its last letters and without any forms.
@@ -105,8 +98,8 @@ test "a root that starts with ma isn't mistaken for maN- under an infix" {
 test "-um- never goes with -an, though mag- and -in- do" {
   expect grammar().build("sulat", ["-um-", "-an"]) fails :forbidden(_)
   expect grammar().roots_of("sumulatan", Set<Text>.of(["sulat"])) == ["sumulatan"]
-  check("sulat", ["-an", "mag-"], "magsulatan")
-  check("sulat", ["-an", "-in-"], "sinulatan")
+  check_round_trip(grammar(), "sulat", ["-an", "mag-"], "magsulatan")
+  check_round_trip(grammar(), "sulat", ["-an", "-in-"], "sinulatan")
 }
 
 test "no verb has two voices" {
