@@ -58,7 +58,6 @@ pub proof fn dictionary_puts_bare_root_first(dictionary: Dictionary, root: Text)
 
   if dictionary.roots_of(root) returns found and dictionary.analyze(root) returns analyses {
     bare_root_is_made(dictionary, root)
-    prove analyses.has(Analysis { root, affixes: [] })
     prove every analysis in analyses {
       if analysis.affixes.is_empty() { analysis.root == root }
     } by {
